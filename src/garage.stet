@@ -1,0 +1,128 @@
+// Which bike stands in which space. Only this module can change that, so its claims hold whatever
+// riders and staff try.
+import ./bikes { Bike, BikeId, Rack, RackCounts }
+import ./layout { AisleLayout }
+
+pub data Parked { bike: Bike, since: Moment }
+pub data Space { rack: Rack, depth_cm: Int, parked: Parked? = none }
+pub data Place { aisle: Int, space: Int }
+
+pub type Aisle {
+  pub readonly spaces: List<Space>,  // from the corridor to the dead end
+  pub readonly free: RackCounts,
+}
+  // The counts that feed the signs are those of the racks themselves.
+  claim @free.lower == count_free(@spaces, :lower)
+  claim @free.upper == count_free(@spaces, :upper)
+  claim @free.wide == count_free(@spaces, :wide)
+  claim every space in @spaces { is_safely_used(space) }
+
+pub type Garage {
+  pub readonly aisles: List<Aisle>,
+  pub readonly now: Moment,
+  pub readonly arrivals: Int = 0,
+  pub readonly departures: Int = 0,
+}
+  claim @aisles.sum(aisle => count_bikes(aisle.spaces)) == @arrivals - @departures
+
+spec fn count_free(spaces: [Space], rack: Rack) -> Int {
+  spaces.count(space => space.rack == rack and space.parked is none)
+}
+
+spec fn count_bikes(spaces: [Space]) -> Int { spaces.count(space => space.parked is not none) }
+
+// No cargo bike is jammed into a narrow rack, and no bike is above its rider's reach. This doesn't
+// call `can_use`, so that it would catch a slip there.
+spec fn is_safely_used(space: Space) -> Bool {
+  parked = space.parked else return true
+  fits = space.rack == :wide or not parked.bike.is_cargo
+  fits and (space.rack != :upper or parked.bike.rider_can_lift)
+}
+
+// Each kind of rack is spread evenly along the aisle.
+fn Aisle.new(layout: AisleLayout) -> Aisle {
+  claim count_bikes(result.spaces) == 0
+
+  var racks = List<(Int, Rack)>()
+  for rack in Rack.all {
+    count = layout.racks().count(rack)
+    for number in 1..=count {
+      racks.push((layout.length_meters * 100 * number / count, rack))
+    }
+  }
+
+  racks.sort_by(((depth_cm, _)) => depth_cm)
+  spaces = racks.map(((depth_cm, rack)) => Space { rack, depth_cm })
+  free = RackCounts {
+    lower: spaces.count(space => space.rack == :lower),
+    upper: spaces.count(space => space.rack == :upper),
+    wide: spaces.count(space => space.rack == :wide),
+  }
+
+  Aisle { spaces, free }
+}
+
+// Finds the first space at or beyond `from` that's free and suits the bike.
+pub fn Aisle.next_space_for(self, bike: Bike, from: Int) -> Int? {
+  if not @free.has_space_for(bike) { return none }
+  from + try @spaces[from..].find_where(space => space.accepts(bike))
+}
+
+fn Space.accepts(self, bike: Bike) -> Bool { @parked is none and bike.can_use(@rack) }
+
+fn Aisle.put(edit self, index: Int, parked: Parked?) {
+  proved require 0 <= index < @spaces.size
+  proved require is_safely_used(Space { ..@spaces[index], parked })
+
+  rack = @spaces[index].rack
+  if @spaces[index].parked is none { @free.add(rack, -1) }
+  if parked is none { @free.add(rack, 1) }
+  @spaces[index].parked = parked
+}
+
+pub fn Garage.new(aisles: [AisleLayout], now: Moment) -> Garage {
+  Garage { aisles: aisles.map(layout => Aisle(layout)), now }
+}
+
+pub fn Garage.advance_to(edit self, now: Moment) {
+  require now >= @now
+
+  @now = now
+}
+
+pub fn Garage.space(self, place: Place) -> Space { @aisles[place.aisle].spaces[place.space] }
+
+spec fn parked_at(garage: Garage, place: Place) -> Parked? {
+  aisle = try garage.aisles.get(place.aisle)
+  (try aisle.spaces.get(place.space)).parked
+}
+
+// Returns false if the space is taken or doesn't suit the bike.
+pub fn Garage.park(edit self, place: Place, bike: Bike) -> Bool {
+  claim result == (parked_at(old self, place) is none and bike.can_use(@space(place).rack))
+  claim @arrivals == old @arrivals + if result { 1 } else { 0 }
+  claim if result { parked_at(self, place) == Parked { bike, since: @now } }
+  claim every other: Place {
+    (result and other == place) or parked_at(self, other) == parked_at(old self, other)
+  }
+
+  if not @space(place).accepts(bike) { return false }
+  @aisles[place.aisle].put(place.space, Parked { bike, since: @now })
+  @arrivals += 1
+  true
+}
+
+// An owner comes for their bike. Returns false if it's no longer where they left it.
+pub fn Garage.collect(edit self, place: Place, id: BikeId) -> Bool {
+  claim result == (parked_at(old self, place) is some(parked) and parked.bike.id == id)
+  claim @departures == old @departures + if result { 1 } else { 0 }
+  claim if result { parked_at(self, place) is none }
+  claim every other: Place {
+    (result and other == place) or parked_at(self, other) == parked_at(old self, other)
+  }
+
+  if @space(place).parked?.bike.id != id { return false }
+  @aisles[place.aisle].put(place.space, none)
+  @departures += 1
+  true
+}

@@ -1,0 +1,41 @@
+// One aisle, whose spaces are lower, lower, upper and wide, in that order.
+fn small_garage() -> Garage {
+  aisle = AisleLayout { name: "A", at_meters: 0, length_meters: 10, lower: 2, upper: 1, wide: 1 }
+  Garage([aisle], Moment.epoch())
+}
+
+fn place(space: Int) -> Place { Place { aisle: 0, space } }
+fn bike(id: Int) -> Bike { Bike { id: BikeId(id) } }
+
+test "racks are spread along the aisle, with a lower one before the one above it" {
+  expect small_garage().aisles[0].spaces.map(space => (space.rack, space.depth_cm))
+    == [(:lower, 500), (:lower, 1000), (:upper, 1000), (:wide, 1000)]
+}
+
+test "a space holds one bike, which only its owner can collect" {
+  var garage = small_garage()
+  expect garage.park(place(0), bike(1))
+  expect not garage.park(place(0), bike(2))
+  expect not garage.collect(place(0), BikeId(2))
+  expect garage.aisles[0].free == RackCounts { lower: 1, upper: 1, wide: 1 }
+  expect garage.collect(place(0), BikeId(1))
+  expect not garage.collect(place(0), BikeId(1))
+  expect (garage.arrivals, garage.departures) == (1, 1)
+}
+
+test "a bike is refused a space that doesn't suit it" {
+  var garage = small_garage()
+  cargo = Bike { ..bike(1), is_cargo: true }
+  expect not garage.park(place(each(0, 2)), cargo)
+  expect not garage.park(place(2), Bike { ..bike(2), rider_can_lift: false })
+  expect not garage.park(place(3), bike(3))
+  expect garage.park(place(3), cargo)
+}
+
+test "the next space is the first suitable one ahead" {
+  var garage = small_garage()
+  expect garage.park(place(1), bike(1))
+  expect garage.aisles[0].next_space_for(bike(2), 0) == 0
+  expect garage.aisles[0].next_space_for(bike(2), 1) == 2
+  expect garage.aisles[0].next_space_for(bike(2), each(3, 4)) is none
+}
