@@ -3,7 +3,8 @@
 import ./bikes { Bike, BikeId, Rack, RackCounts }
 import ./layout { AisleLayout }
 
-pub data Parked { bike: Bike, since: Moment }
+pub data Tag { attached: Moment, notice: Duration }
+pub data Parked { bike: Bike, since: Moment, tag: Tag? = none }
 pub data Space { rack: Rack, depth_cm: Int, parked: Parked? = none }
 pub data Place { aisle: Int, space: Int }
 
@@ -22,8 +23,33 @@ pub type Garage {
   pub readonly now: Moment,
   pub readonly arrivals: Int = 0,
   pub readonly departures: Int = 0,
+  pub readonly removals: Int = 0,
 }
-  claim @aisles.sum(aisle => count_bikes(aisle.spaces)) == @arrivals - @departures
+  claim @aisles.sum(aisle => count_bikes(aisle.spaces)) == @arrivals - @departures - @removals
+
+  // Unless its owner collects it, a bike stays where it is until its notice has run out.
+  claim every pub method except [collect] {
+    every place: Place {
+      keeps_notice(parked_at(old self, place), parked_at(self, place), @now)
+    }
+  }
+
+  claim every pub method {
+    every place: Place {
+      is_tag_honest(parked_at(old self, place), parked_at(self, place), @now)
+    }
+  }
+
+spec fn keeps_notice(before: Parked?, after: Parked?, now: Moment) -> Bool {
+  parked = before else return true
+  after?.bike == parked.bike or (parked.tag is some(tag) and now - tag.attached >= tag.notice)
+}
+
+// A tag is never backdated, or swapped for one with a shorter notice.
+spec fn is_tag_honest(before: Parked?, after: Parked?, now: Moment) -> Bool {
+  tag = after?.tag else return true
+  if before?.tag is some(earlier) { tag == earlier } else { tag.attached == now }
+}
 
 spec fn count_free(spaces: [Space], rack: Rack) -> Int {
   spaces.count(space => space.rack == rack and space.parked is none)
@@ -92,6 +118,15 @@ pub fn Garage.advance_to(edit self, now: Moment) {
 
 pub fn Garage.space(self, place: Place) -> Space { @aisles[place.aisle].spaces[place.space] }
 
+pub fn Garage.places(self) -> List<Place> {
+  var places = List<Place>()
+  for aisle in 0..@aisles.size {
+    for space in 0..@aisles[aisle].spaces.size { places.push(Place { aisle, space }) }
+  }
+
+  places
+}
+
 spec fn parked_at(garage: Garage, place: Place) -> Parked? {
   aisle = try garage.aisles.get(place.aisle)
   (try aisle.spaces.get(place.space)).parked
@@ -125,4 +160,37 @@ pub fn Garage.collect(edit self, place: Place, id: BikeId) -> Bool {
   @aisles[place.aisle].put(place.space, none)
   @departures += 1
   true
+}
+
+// Staff tag the bike in this space, unless it has a tag already.
+pub fn Garage.tag(edit self, place: Place, notice: Duration) {
+  claim if parked_at(old self, place) is some(parked) and parked.tag is none {
+    parked_at(self, place)?.tag == Tag { attached: @now, notice }
+  }
+
+  claim every other: Place {
+    other == place or parked_at(self, other) == parked_at(old self, other)
+  }
+
+  parked = @space(place).parked else return
+  if parked.tag is not none { return }
+  @aisles[place.aisle].put(place.space, Parked { ..parked, tag: Tag { attached: @now, notice } })
+}
+
+// Staff take away the bike in this space if its notice has run out. Returns the bike that they
+// took.
+pub fn Garage.remove_if_overdue(edit self, place: Place) -> Bike? {
+  claim (result is not none)
+    == (parked_at(old self, place)?.tag is some(tag) and @now - tag.attached >= tag.notice)
+  claim @removals == old @removals + if result is none { 0 } else { 1 }
+  claim if result is some(bike) {
+    parked_at(old self, place)?.bike == bike and parked_at(self, place) is none
+  }
+
+  parked = try @space(place).parked
+  tag = try parked.tag
+  if @now - tag.attached < tag.notice { return none }
+  @aisles[place.aisle].put(place.space, none)
+  @removals += 1
+  parked.bike
 }

@@ -39,3 +39,30 @@ test "the next space is the first suitable one ahead" {
   expect garage.aisles[0].next_space_for(bike(2), 1) == 2
   expect garage.aisles[0].next_space_for(bike(2), each(3, 4)) is none
 }
+
+test "a bike can be removed only once its whole notice has passed" {
+  var garage = small_garage()
+  expect garage.park(place(0), bike(1))
+  garage.advance_to(garage.now + 1000h)
+  expect garage.remove_if_overdue(place(0)) is none
+
+  garage.tag(place(0), 48h)
+  garage.advance_to(garage.now + 48h - 1us)
+  garage.tag(place(0), 0s)  // A second tag changes nothing.
+  expect garage.remove_if_overdue(place(0)) is none
+
+  garage.advance_to(garage.now + 1us)
+  expect garage.remove_if_overdue(place(0)) == bike(1)
+  expect not garage.collect(place(0), BikeId(1))
+  expect (garage.arrivals, garage.departures, garage.removals) == (1, 0, 1)
+}
+
+test "a tag leaves with its bike, and doesn't pass to the next one in that space" {
+  var garage = small_garage()
+  expect garage.park(place(0), bike(1))
+  garage.tag(place(0), 48h)
+  expect garage.collect(place(0), BikeId(1))
+  expect garage.park(place(0), bike(2))
+  garage.advance_to(garage.now + 49h)
+  expect garage.remove_if_overdue(place(0)) is none
+}

@@ -3,6 +3,7 @@ import ./bikes { RackCounts }
 
 // A whole number from the manager. The limit keeps sums of days and walks within the clock's range.
 pub type Amount = Int where 0 <= it <= 1_000_000
+pub type PositiveAmount = Int where 1 <= it <= 1_000_000
 
 pub data AisleLayout {
   name: Text,

@@ -1,0 +1,30 @@
+// The staff's rounds. They see how long a bike has stood, but not whether its owner will be back.
+import ./bikes { Bike }
+import ./calendar { one_day }
+import ./garage { Garage, Place }
+import ./layout { Amount, PositiveAmount }
+
+pub data Rounds {
+  every_days: PositiveAmount,
+  tag_after_days: Amount,  // how long a bike has to have stood to get a tag
+  notice_days: Amount,
+}
+
+// The first round is on day 0.
+pub fn Rounds.is_due(self, day: Int) -> Bool { day % @every_days == 0 }
+
+pub fn tag_idle_bikes(edit garage: Garage, rounds: Rounds) {
+  // Each tag gives all the notice that the manager asked for.
+  claim before Garage.tag(_, _, notice) { notice == 24h * rounds.notice_days }
+
+  for place in garage.places() {
+    parked = garage.space(place).parked else continue
+    if garage.now - parked.since >= one_day * rounds.tag_after_days {
+      garage.tag(place, one_day * rounds.notice_days)
+    }
+  }
+}
+
+pub fn remove_overdue_bikes(edit garage: Garage) -> List<Bike> {
+  garage.places().filter_map(place => garage.remove_if_overdue(place))
+}
