@@ -2,4 +2,8 @@
 
 pub const one_day = 24h
 
+pub type Weekday = monday | tuesday | wednesday | thursday | friday | saturday | sunday
+
+pub fn weekday_of(day: Int) -> Weekday { Weekday.all[day % 7] }
+pub fn Weekday.is_workday(self) -> Bool { self is not :saturday | :sunday }
 pub fn start_of_day(day: Int) -> Moment { Moment.epoch() + one_day * day }

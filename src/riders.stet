@@ -1,0 +1,104 @@
+// Who comes to the station. Everything that's random is drawn here, with no sight of the garage,
+// its signs or its rounds, so that every plan meets the same riders.
+import random { Rng }
+import time { TimeOfDay }
+import ./bikes { Bike, BikeId }
+import ./calendar { Weekday, one_day, start_of_day, weekday_of }
+import ./layout { Amount, PositiveAmount }
+
+// `weight` is the train's share of the riders, relative to the other trains.
+pub data Train { leaves: TimeOfDay, weight: PositiveAmount = 1 }
+
+pub type Timetable = List<Train> where it.size > 0, "needs at least one train"
+pub type Percent = F64 where 0.0 <= it <= 100.0, "must be 0 to 100"
+pub data Range { min: Amount, max: Amount } where min <= max, "has a min above its max"
+
+// The percentages are chances for each visit. A long trip is only open to those who do return.
+pub data Mix {
+  commuters_per_weekday: Amount = 0,
+  weekend_parkers_per_week: Amount = 0,
+  cargo_bikes_per_weekday: Amount = 0,
+  cannot_lift_percent: Percent = 30.0,
+  follow_signs_percent: Percent = 80.0,
+  never_return_percent: Percent = 0.3,
+  long_trip_percent: Percent = 0.3,
+  long_trip_days: Range = Range { min: 7, max: 42 },
+  early_seconds: Range = Range { min: 180, max: 720 },  // from the entrance to the train's leaving
+  patience_seconds: Range = Range { min: 120, max: 360 },
+}
+
+pub data Rider {
+  bike: Bike,
+  arrives: Moment,
+  train_leaves: Moment,
+  patience: Duration,
+  follows_signs: Bool,
+  returns: Moment?,  // none if the bike is abandoned
+}
+
+type Kind = commuter | weekend_parker | cargo
+
+// Half of the weekend parkers leave on Friday, and the rest on Saturday.
+fn Mix.count(self, kind: Kind, weekday: Weekday) -> Int {
+  match kind {
+    :commuter if weekday.is_workday() => @commuters_per_weekday
+    :cargo if weekday.is_workday() => @cargo_bikes_per_weekday
+    :weekend_parker if weekday == :friday => @weekend_parkers_per_week.ceil_div(2)
+    :weekend_parker if weekday == :saturday => @weekend_parkers_per_week / 2
+    :commuter | :cargo | :weekend_parker => 0
+  }
+}
+
+// Values near the middle are the likeliest.
+fn Range.draw(self, edit rng: Rng) -> Int {
+  width = @max - @min
+  @min + rng.between(0, width / 2) + rng.between(0, width.ceil_div(2))
+}
+
+pub type Crowd { mix: Mix, trains: Timetable, weights: List<F64>, rng: Rng, next_id: Int = 0 }
+
+pub fn Crowd.new(mix: Mix, trains: Timetable, seed: Int, run: Int) -> Crowd {
+  weights = trains.map(train => F64(train.weight))
+  Crowd { mix, trains, weights, rng: random.stream(seed, run) }
+}
+
+// The riders for this day's trains, in no particular order.
+pub fn Crowd.draw_day(edit self, day: Int) -> List<Rider> {
+  var riders = List<Rider>()
+  for kind in Kind.all {
+    for _ in 0..@mix.count(kind, weekday_of(day)) { riders.push(@draw_rider(kind, day)) }
+  }
+
+  riders
+}
+
+fn Crowd.draw_rider(edit self, kind: Kind, day: Int) -> Rider {
+  train = @rng.weighted(@weights) else panic("a timetable has a train of positive weight")
+  train_leaves = start_of_day(day) + 1ms * @trains[train].leaves.ms_since_midnight()
+  rider_can_lift = not @happens(@mix.cannot_lift_percent)
+  @next_id += 1
+  Rider {
+    bike: Bike { id: BikeId(@next_id), is_cargo: kind == :cargo, rider_can_lift },
+    arrives: train_leaves - 1s * @mix.early_seconds.draw(edit @rng),
+    train_leaves,
+    patience: 1s * @mix.patience_seconds.draw(edit @rng),
+    follows_signs: @happens(@mix.follow_signs_percent),
+    returns: @draw_absence(kind, weekday_of(day)).map(absence => train_leaves + absence),
+  }
+}
+
+// How long a rider is away, or none if that's forever.
+fn Crowd.draw_absence(edit self, kind: Kind, weekday: Weekday) -> Duration? {
+  if @happens(@mix.never_return_percent) { return none }
+  nights = if @happens(@mix.long_trip_percent) {
+    @mix.long_trip_days.draw(edit @rng)
+  } else if kind == :weekend_parker {
+    Int(Weekday.sunday) - Int(weekday) + @rng.below(2)  // They're back on Sunday or on Monday.
+  } else {
+    0
+  }
+
+  one_day * nights + 1m * @rng.between(7 * 60, 11 * 60)
+}
+
+fn Crowd.happens(edit self, percent: Percent) -> Bool { @rng.chance(percent / 100.0) }

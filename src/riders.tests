@@ -1,0 +1,55 @@
+fn train(text: Str, weight: PositiveAmount = 1) -> Train {
+  Train { leaves: TimeOfDay.parse(text) else panic("not a time"), weight }
+}
+
+fn draw(mix: Mix, day: Int, seed: Int = 1, run: Int = 0) -> List<Rider> {
+  var crowd = Crowd(mix, [train("07:00"), train("08:00", 3)], seed, run)
+  crowd.draw_day(day)
+}
+
+const regulars = Mix { never_return_percent: 0.0, long_trip_percent: 0.0 }
+
+test "commuters and cargo bikes come on workdays, and weekend parkers on Friday and Saturday" {
+  mix = Mix { commuters_per_weekday: 100, weekend_parkers_per_week: 5, cargo_bikes_per_weekday: 10 }
+  week = List.filled_by(7, day => draw(mix, 7 + day))
+  expect week.map(riders => riders.size) == [110, 110, 110, 110, 113, 2, 0]
+  expect week.map(riders => riders.count(rider => rider.bike.is_cargo))
+    == [10, 10, 10, 10, 10, 0, 0]
+}
+
+test "a commuter comes shortly before the train, and is back the same day" (seed: Int) {
+  for rider in draw(Mix { ..regulars, commuters_per_weekday: 20 }, 1, seed) {
+    expect [7h, 8h].has(rider.train_leaves - start_of_day(1))
+    expect 3m <= rider.train_leaves - rider.arrives <= 12m
+    expect 2m <= rider.patience <= 6m
+    expect rider.returns is some(back) and 7h <= back - rider.train_leaves <= 11h
+  }
+}
+
+test "weekend parkers are back on Sunday or Monday" {
+  riders = draw(Mix { ..regulars, weekend_parkers_per_week: 100 }, each(4, 5))
+  days = riders.filter_map(rider => (try rider.returns - start_of_day(0)) / 24h)
+  expect days.size == 50 and Set.of(days) == Set.of([6, 7])
+}
+
+test "a long trip takes every length in its range, and no other" {
+  long_trip_days = Range { min: 10, max: 13 }
+  mix = Mix { ..regulars, commuters_per_weekday: 200, long_trip_percent: 100.0, long_trip_days }
+  days = draw(mix, 0).filter_map(rider => (try rider.returns - start_of_day(0)) / 24h)
+  expect Set.of(days) == Set.of([10, 11, 12, 13])
+}
+
+test "a large crowd has the shares that were asked for, and a different bike each" {
+  riders = draw(Mix { commuters_per_weekday: 10_000, never_return_percent: 5.0 }, 0)
+  expect 400 < riders.count(rider => rider.returns is none) < 600
+  expect 2800 < riders.count(rider => not rider.bike.rider_can_lift) < 3200
+  expect 7800 < riders.count(rider => rider.follows_signs) < 8200
+  expect 7300 < riders.count(rider => rider.train_leaves == start_of_day(0) + 8h) < 7700
+  expect Set.of(riders.map(rider => rider.bike.id)).size == 10_000
+}
+
+test "another seed or run brings other riders" {
+  mix = Mix { commuters_per_weekday: 10 }
+  expect draw(mix, 0, seed: 1) != draw(mix, 0, seed: 2)
+  expect draw(mix, 0, run: 0) != draw(mix, 0, run: 1)
+}
