@@ -1,7 +1,11 @@
 // Bikes, the racks that they stand in, and which may go where.
 
 // An upper rack is above a lower one, and a wide one is a bay on the floor.
-pub type Rack = lower | upper | wide
+pub table Rack | parking_time: Duration {
+  lower        | 20s
+  upper        | 40s
+  wide         | 30s
+}
 
 pub type BikeId = distinct Int
 

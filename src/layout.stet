@@ -17,3 +17,23 @@ pub data AisleLayout {
 pub fn AisleLayout.racks(self) -> RackCounts {
   RackCounts { lower: @lower, upper: @upper, wide: @wide }
 }
+
+pub type Aisles = List<AisleLayout> where it.size > 0, "needs at least one aisle"
+
+pub data Layout {
+  aisles: Aisles,
+  stairs_at_meters: Amount = 0,   // where the way to the platform leaves the corridor
+  platform_seconds: Amount = 60,  // from there to the train's door
+  street_seconds: Amount = 180,   // to leave a bike outside, and get back to the entrance
+}
+
+// People walk at 1.25 meters a second, with a bike or without.
+pub fn walk_time(cm: Int) -> Duration { 8ms * cm }
+
+pub fn corridor_time(from_meters: Int, to_meters: Int) -> Duration {
+  walk_time((to_meters - from_meters).abs() * 100)
+}
+
+pub fn Layout.time_to_train(self, from_meters: Int) -> Duration {
+  corridor_time(from_meters, @stairs_at_meters) + 1s * @platform_seconds
+}

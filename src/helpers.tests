@@ -1,0 +1,25 @@
+import ./bikes { Bike, BikeId }
+import ./calendar { start_of_day }
+import ./layout { AisleLayout, Layout }
+import ./riders { Rider }
+
+// Every space is at the end of its aisle, and each 10 meters takes 8 seconds.
+pub const three_aisles = Layout {
+  aisles: [
+    AisleLayout { name: "A", at_meters: 10, length_meters: 10, lower: 1 },
+    AisleLayout { name: "B", at_meters: 20, length_meters: 10, upper: 1 },
+    AisleLayout { name: "C", at_meters: 30, length_meters: 10, lower: 1, wide: 1 },
+  ],
+}
+
+// A patient rider with five minutes for their train, who never comes back.
+pub fn rider(id: Int, arrives: Moment = start_of_day(0)) -> Rider {
+  Rider {
+    bike: Bike { id: BikeId(id) },
+    arrives,
+    train_leaves: arrives + 5m,
+    patience: 1h,
+    follows_signs: true,
+    returns: none,
+  }
+}

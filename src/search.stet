@@ -1,0 +1,89 @@
+// One rider's hunt for a space. It goes a walk at a time, so that others can take the space that
+// this rider is heading for.
+import ./garage { Garage, Place }
+import ./layout { Layout, corridor_time, walk_time }
+import ./riders { Rider }
+
+type Destination = corridor | space(Place) | out_of_full_aisle
+
+pub type Search {
+  pub readonly rider: Rider,
+  hopeful_aisles: List<Int>,  // those that the rider hasn't ruled out
+  destination: Destination = :corridor,
+  at_meters: Int = 0,  // where the destination is along the corridor
+}
+
+pub type Ending = parked(Place) | gave_up
+pub type Step = walks(Duration) | ends(Ending)
+
+// Riders know which kinds of rack each aisle has, but not what's free.
+pub fn Search.new(rider: Rider, layout: Layout) -> Search {
+  var hopeful_aisles = List<Int>()
+  for index, aisle in layout.aisles {
+    if aisle.racks().has_space_for(rider.bike) { hopeful_aisles.push(index) }
+  }
+
+  Search { rider, hopeful_aisles }
+}
+
+// Call this when the rider enters the garage, and again at the end of each walk.
+pub fn Search.step(edit self, edit garage: Garage, layout: Layout) -> Step {
+  match @destination {
+    :space(place) if garage.park(place, @rider.bike) => :ends(:parked(place))
+    :space(place) => @walk_aisle(garage, layout, place, garage.space(place).depth_cm)
+    :out_of_full_aisle if garage.now - @rider.arrives >= @rider.patience => :ends(:gave_up)
+    :out_of_full_aisle | :corridor => @walk_corridor(garage, layout)
+  }
+}
+
+fn Search.walk_corridor(edit self, garage: Garage, layout: Layout) -> Step {
+  aisle = @handiest_aisle(layout) else return :ends(:gave_up)
+  opening = layout.aisles[aisle].at_meters
+  if opening == @at_meters {
+    return @walk_aisle(garage, layout, Place { aisle, space: 0 }, 0)
+  }
+
+  walk = corridor_time(@at_meters, opening)
+  @destination = :corridor
+  @at_meters = opening
+  :walks(walk)
+}
+
+// The aisle that's the least out of the way to the stairs, and of those the nearest.
+fn Search.handiest_aisle(self, layout: Layout) -> Int? {
+  @hopeful_aisles.min_by(aisle => {
+    opening = layout.aisles[aisle].at_meters
+    distance = (opening - @at_meters).abs()
+    (distance + (opening - layout.stairs_at_meters).abs(), distance)
+  })
+}
+
+// Walks on to the next suitable space, or else to the dead end and back to the corridor.
+fn Search.walk_aisle(
+  edit self,
+  garage: Garage,
+  layout: Layout,
+  from: Place,
+  depth_cm: Int,
+) -> Step {
+  if garage.aisles[from.aisle].next_space_for(@rider.bike, from.space) is some(space) {
+    place = Place { ..from, space }
+    @destination = :space(place)
+    return :walks(walk_time(garage.space(place).depth_cm - depth_cm))
+  }
+
+  @hopeful_aisles.retain(aisle => aisle != from.aisle)
+  @destination = :out_of_full_aisle
+  :walks(walk_time(2 * 100 * layout.aisles[from.aisle].length_meters - depth_cm))
+}
+
+// How long it takes from the end of the search to the train's door.
+pub fn Search.time_to_train(self, ending: Ending, garage: Garage, layout: Layout) -> Duration {
+  match ending {
+    :parked(place) => {
+      space = garage.space(place)
+      space.rack.parking_time + walk_time(space.depth_cm) + layout.time_to_train(@at_meters)
+    }
+    :gave_up => corridor_time(@at_meters, 0) + 1s * layout.street_seconds + layout.time_to_train(0)
+  }
+}

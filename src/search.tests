@@ -1,0 +1,57 @@
+import ./bikes { Bike, BikeId }
+import ./calendar { start_of_day }
+import ./helpers { rider, three_aisles }
+
+const in_a = Place { aisle: 0, space: 0 }
+const in_b = Place { aisle: 1, space: 0 }
+const in_c = Place { aisle: 2, space: 0 }
+const wide_bay = Place { aisle: 2, space: 1 }
+
+fn garage_with(taken: [Place]) -> Garage {
+  var garage = Garage(three_aisles.aisles, start_of_day(0))
+  for place in taken { expect garage.park(place, Bike { id: BikeId(0) }) }
+  garage
+}
+
+// Returns how a lone rider's search ends, how long it takes, and the time from there to the train.
+fn hunt(who: Rider, taken: [Place], layout: Layout = three_aisles) -> (Ending, Duration, Duration) {
+  var garage = garage_with(taken), search = Search(who, layout)
+  loop {
+    match search.step(edit garage, layout) {
+      :walks(time) => garage.advance_to(garage.now + time)
+      :ends(ending) => {
+        return (ending, garage.now - who.arrives, search.time_to_train(ending, garage, layout))
+      }
+    }
+  }
+}
+
+test "a rider takes the first space in the nearest aisle" {
+  expect hunt(rider(1), []) == (:parked(in_a), 16s, 20s + 16s + 60s)
+}
+
+test "a full aisle costs the walk to its end and back, and an upper rack takes longer" {
+  expect hunt(rider(1), [in_a]) == (:parked(in_b), 40s, 40s + 24s + 60s)
+}
+
+test "riders skip the aisles that have no rack for them" {
+  weak = Rider { ..rider(1), bike: Bike { id: BikeId(1), rider_can_lift: false } }
+  cargo = Rider { ..rider(1), bike: Bike { id: BikeId(1), is_cargo: true } }
+  expect hunt(weak, [in_a]) == (:parked(in_c), 48s, 20s + 32s + 60s)
+  expect hunt(cargo, []) == (:parked(wide_bay), 32s, 30s + 32s + 60s)
+}
+
+test "a rider who runs out of patience goes to the street, though the far aisle is empty" {
+  expect hunt(Rider { ..rider(1), patience: 48s }, [in_a, in_b])
+    == (:gave_up, 48s, 16s + 180s + 60s)
+  expect hunt(Rider { ..rider(1), patience: 49s }, [in_a, in_b]).0 == :parked(in_c)
+}
+
+test "a rider gives up after trying every aisle" {
+  expect hunt(rider(1), [in_a, in_b, in_c]) == (:gave_up, 72s, 24s + 180s + 60s)
+}
+
+test "the walk to the train goes by the stairs" {
+  far_stairs = Layout { ..three_aisles, stairs_at_meters: 40 }
+  expect hunt(rider(1), [], far_stairs) == (:parked(in_a), 16s, 20s + 32s + 60s)
+}
