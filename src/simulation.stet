@@ -1,0 +1,88 @@
+// Plays out what everyone does in one garage, in order of time.
+import ./bikes { BikeId }
+import ./calendar { month_of }
+import ./garage { Garage, Place }
+import ./layout { Layout }
+import ./riders { Rider }
+import ./search { Ending, Search }
+import ./tally { Parking, Tally, Visit }
+
+type Action = step(Search) | collect(Place, BikeId)
+
+// Events at the same moment happen in the order in which they were scheduled.
+data Event { at: Moment, number: Int, action: Action }
+
+fn is_earlier(a: Event, b: Event) -> Bool { (a.at, a.number) < (b.at, b.number) }
+
+pub type Simulation {
+  pub readonly garage: Garage,
+  pub readonly months: List<Tally>,
+  layout: Layout,
+  events: Heap<Event> = Heap(),
+  events_scheduled: Int = 0,
+}
+
+pub fn Simulation.new(layout: Layout, start: Moment, months: Size) -> Simulation {
+  Simulation { garage: Garage(layout.aisles, start), months: List.filled(months, Tally()), layout }
+}
+
+// The rider's arrival mustn't be in the past.
+pub fn Simulation.add_rider(edit self, rider: Rider) {
+  @schedule(rider.arrives, :step(Search(rider, @layout)))
+}
+
+fn Simulation.schedule(edit self, at: Moment, take action: Action) {
+  @events.push(Event { at, number: @events_scheduled, action }, is_earlier)
+  @events_scheduled += 1
+}
+
+pub fn Simulation.run_until(edit self, end: Moment) {
+  while @events.peek() is some(event) and event.at <= end { @run_next_event() }
+  @advance_to(end)
+}
+
+// Lets every search end, and every owner who's ever coming back do so.
+pub fn Simulation.finish(edit self) {
+  while not @events.is_empty() { @run_next_event() }
+}
+
+fn Simulation.advance_to(edit self, now: Moment) { @garage.advance_to(now) }
+
+fn Simulation.run_next_event(edit self) {
+  event = @events.pop(is_earlier) else panic("the caller saw an event")
+  @advance_to(event.at)
+  match take event.action {
+    :step(search) => @step(search)
+    :collect(place, id) => _ = @garage.collect(place, id)
+  }
+}
+
+fn Simulation.step(edit self, take search: Search) {
+  match search.step(edit @garage, @layout) {
+    :walks(time) => @schedule(@garage.now + time, :step(search))
+    :ends(ending) => @end_search(search, ending)
+  }
+}
+
+fn Simulation.end_search(edit self, search: Search, ending: Ending) {
+  rider = search.rider
+  on_platform = @garage.now + search.time_to_train(ending, @garage, @layout)
+  parking: Parking = match ending {
+    :parked(_) => :rack
+    :gave_up if @garage.aisles.any(aisle => aisle.free.has_space_for(rider.bike)) =>
+      :street_needlessly
+    :gave_up => :street
+  }
+
+  @months[month_of(rider.train_leaves)].record(Visit {
+    search_time: @garage.now - rider.arrives,
+    parking,
+    missed_train: on_platform > rider.train_leaves,
+  })
+
+  :parked(place) = ending else return
+  if rider.returns is some(returns) {
+    // However late they were, nobody is back before they've reached the platform.
+    @schedule(max(returns, on_platform), :collect(place, rider.bike.id))
+  }
+}

@@ -1,0 +1,50 @@
+// What happened to the riders and their bikes over some stretch of time.
+
+// `street_needlessly` means that a suitable space was free somewhere when the rider gave up.
+pub type Parking = rack | street | street_needlessly
+
+pub data Visit { search_time: Duration, parking: Parking, missed_train: Bool }
+
+pub type Tally {
+  pub readonly riders: Int = 0,
+  pub readonly missed_trains: Int = 0,
+  pub readonly gave_up: Int = 0,
+  pub readonly gave_up_needlessly: Int = 0,
+  riders_by_search_seconds: Map<Int, Int> = Map(),
+}
+
+pub fn Tally.new() -> Tally { Tally {} }
+
+pub fn Tally.record(edit self, visit: Visit) {
+  @riders += 1
+  @riders_by_search_seconds.increment((visit.search_time + 500ms).seconds())
+  if visit.missed_train { @missed_trains += 1 }
+  if visit.parking != :rack { @gave_up += 1 }
+  if visit.parking == :street_needlessly { @gave_up_needlessly += 1 }
+}
+
+pub fn Tally.total(tallies: [Tally]) -> Tally {
+  var total = Tally()
+  for tally in tallies {
+    total.riders += tally.riders
+    total.missed_trains += tally.missed_trains
+    total.gave_up += tally.gave_up
+    total.gave_up_needlessly += tally.gave_up_needlessly
+    for seconds, riders in tally.riders_by_search_seconds {
+      total.riders_by_search_seconds.get_or_insert(seconds, 0) += riders
+    }
+  }
+
+  total
+}
+
+// The time within which this share of the searches were over, or none if nobody came.
+pub fn Tally.search_seconds(self, percent: Int) -> Int? {
+  var finished = 0
+  for seconds in @riders_by_search_seconds.keys().sorted() {
+    finished += @riders_by_search_seconds[seconds]
+    if finished * 100 >= @riders * percent { return seconds }
+  }
+
+  none
+}
