@@ -3,6 +3,7 @@
 import ./garage { Garage, Place }
 import ./layout { Layout, corridor_time, walk_time }
 import ./riders { Rider }
+import ./signs { Signs }
 
 type Destination = corridor | space(Place) | out_of_full_aisle
 
@@ -27,25 +28,31 @@ pub fn Search.new(rider: Rider, layout: Layout) -> Search {
 }
 
 // Call this when the rider enters the garage, and again at the end of each walk.
-pub fn Search.step(edit self, edit garage: Garage, layout: Layout) -> Step {
+pub fn Search.step(edit self, edit garage: Garage, layout: Layout, signs: Signs) -> Step {
   match @destination {
     :space(place) if garage.park(place, @rider.bike) => :ends(:parked(place))
     :space(place) => @walk_aisle(garage, layout, place, garage.space(place).depth_cm)
     :out_of_full_aisle if garage.now - @rider.arrives >= @rider.patience => :ends(:gave_up)
-    :out_of_full_aisle | :corridor => @walk_corridor(garage, layout)
+    :out_of_full_aisle | :corridor => @walk_corridor(garage, layout, signs)
   }
 }
 
-fn Search.walk_corridor(edit self, garage: Garage, layout: Layout) -> Step {
+// An aisle that's been ruled out stays so, or changing signs could send a rider to and fro forever.
+fn Search.walk_corridor(edit self, garage: Garage, layout: Layout, signs: Signs) -> Step {
+  if @rider.follows_signs {
+    @hopeful_aisles.retain(aisle => not signs.says_full(@at_meters, aisle, @rider.bike))
+  }
+
   aisle = @handiest_aisle(layout) else return :ends(:gave_up)
   opening = layout.aisles[aisle].at_meters
   if opening == @at_meters {
     return @walk_aisle(garage, layout, Place { aisle, space: 0 }, 0)
   }
 
-  walk = corridor_time(@at_meters, opening)
+  stop = signs.next_stop(@at_meters, opening)
+  walk = corridor_time(@at_meters, stop)
   @destination = :corridor
-  @at_meters = opening
+  @at_meters = stop
   :walks(walk)
 }
 

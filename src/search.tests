@@ -1,6 +1,7 @@
 import ./bikes { Bike, BikeId }
 import ./calendar { start_of_day }
 import ./helpers { rider, three_aisles }
+import ./signs { no_signs }
 
 const in_a = Place { aisle: 0, space: 0 }
 const in_b = Place { aisle: 1, space: 0 }
@@ -16,8 +17,9 @@ fn garage_with(taken: [Place]) -> Garage {
 // Returns how a lone rider's search ends, how long it takes, and the time from there to the train.
 fn hunt(who: Rider, taken: [Place], layout: Layout = three_aisles) -> (Ending, Duration, Duration) {
   var garage = garage_with(taken), search = Search(who, layout)
+  signs = Signs(no_signs, layout, garage)
   loop {
-    match search.step(edit garage, layout) {
+    match search.step(edit garage, layout, signs) {
       :walks(time) => garage.advance_to(garage.now + time)
       :ends(ending) => {
         return (ending, garage.now - who.arrives, search.time_to_train(ending, garage, layout))

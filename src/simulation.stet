@@ -5,6 +5,7 @@ import ./garage { Garage, Place }
 import ./layout { Layout }
 import ./riders { Rider }
 import ./search { Ending, Search }
+import ./signs { Signage, Signs }
 import ./tally { Parking, Tally, Visit }
 
 type Action = step(Search) | collect(Place, BikeId)
@@ -18,12 +19,15 @@ pub type Simulation {
   pub readonly garage: Garage,
   pub readonly months: List<Tally>,
   layout: Layout,
+  signs: Signs,
   events: Heap<Event> = Heap(),
   events_scheduled: Int = 0,
 }
 
-pub fn Simulation.new(layout: Layout, start: Moment, months: Size) -> Simulation {
-  Simulation { garage: Garage(layout.aisles, start), months: List.filled(months, Tally()), layout }
+pub fn Simulation.new(layout: Layout, signage: Signage, start: Moment, months: Size) -> Simulation {
+  garage = Garage(layout.aisles, start)
+  signs = Signs(signage, layout, garage)
+  Simulation { garage, months: List.filled(months, Tally()), layout, signs }
 }
 
 // The rider's arrival mustn't be in the past.
@@ -46,7 +50,10 @@ pub fn Simulation.finish(edit self) {
   while not @events.is_empty() { @run_next_event() }
 }
 
-fn Simulation.advance_to(edit self, now: Moment) { @garage.advance_to(now) }
+fn Simulation.advance_to(edit self, now: Moment) {
+  @signs.refresh_until(now, @garage)
+  @garage.advance_to(now)
+}
 
 fn Simulation.run_next_event(edit self) {
   event = @events.pop(is_earlier) else panic("the caller saw an event")
@@ -58,7 +65,7 @@ fn Simulation.run_next_event(edit self) {
 }
 
 fn Simulation.step(edit self, take search: Search) {
-  match search.step(edit @garage, @layout) {
+  match search.step(edit @garage, @layout, @signs) {
     :walks(time) => @schedule(@garage.now + time, :step(search))
     :ends(ending) => @end_search(search, ending)
   }

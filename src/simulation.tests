@@ -1,10 +1,11 @@
 import ./calendar { start_of_day }
 import ./helpers { rider, three_aisles }
+import ./signs { Sign, no_signs }
 
 const start = start_of_day(0)
 
-fn tally_after(riders: [Rider]) -> Tally {
-  var simulation = Simulation(three_aisles, start, 1)
+fn tally_after(riders: [Rider], signage: Signage = no_signs) -> Tally {
+  var simulation = Simulation(three_aisles, signage, start, 1)
   for who in riders { simulation.add_rider(who) }
   simulation.finish()
   simulation.months[0]
@@ -33,4 +34,27 @@ test "giving up is needless only if a suitable space is free" {
   // Only the cargo bay is left for the fourth.
   full = tally_after([rider(1), rider(2), rider(3), rider(4)])
   expect (full.gave_up, full.gave_up_needlessly, full.missed_trains) == (1, 0, 1)
+}
+
+// Aisle A fills after 16 seconds. The second rider needs 24 if they skip it, and 40 if they try it.
+fn second_search(second: Rider, sign: Sign) -> Int? {
+  signage = Signage { positions: [sign], refresh_seconds: 60 }
+  tally_after([rider(1), second], signage).search_seconds(100)
+}
+
+test "a sign saves the walk down a full aisle, but only once it has been refreshed" {
+  expect second_search(rider(2, start + 59s), Sign { at_meters: 0 }) == 40
+  expect second_search(rider(2, start + 60s), Sign { at_meters: 0 }) == 24
+}
+
+test "a sign further in is read later, and one beyond the aisle is read too late" {
+  expect second_search(rider(2, start + 59s), Sign { at_meters: each(5, 10) }) == 24
+  expect second_search(rider(2, start + 59s), Sign { at_meters: 11 }) == 40
+}
+
+test "a sign helps only with the aisles on it, and only the riders who follow it" {
+  late = rider(2, start + 1h)
+  expect second_search(late, Sign { at_meters: 0, shows: ["A"] }) == 24
+  expect second_search(late, Sign { at_meters: 0, shows: ["B", "C"] }) == 40
+  expect second_search(Rider { ..late, follows_signs: false }, Sign { at_meters: 0 }) == 40
 }

@@ -1,0 +1,31 @@
+import ./calendar { start_of_day }
+import ./garage { Place }
+import ./helpers { rider, three_aisles }
+
+// Aisle A's only space is filled and emptied in turn, with these gaps between.
+test "a sign shows the racks as they were at its last refresh" (gaps: List<u8>) {
+  refresh_seconds = each(1, 7, 120)
+  bike = rider(1).bike
+  place = Place { aisle: 0, space: 0 }
+  signage = Signage { positions: [Sign { at_meters: 0 }], refresh_seconds }
+  var garage = Garage(three_aisles.aisles, start_of_day(0))
+  var signs = Signs(signage, three_aisles, garage), second = 0, changes = List<Int>()
+  for gap in gaps {
+    second += gap
+    signs.refresh_until(start_of_day(0) + 1s * second, garage)
+    garage.advance_to(start_of_day(0) + 1s * second)
+    expect garage.park(place, bike) or garage.collect(place, bike.id)
+    changes.push(second)
+
+    changes_seen = changes.count(at => at < second - second % refresh_seconds)
+    expect signs.says_full(0, 0, bike) == (changes_seen % 2 == 1)
+  }
+}
+
+test "a walk in either direction stops at the first sign on the way" {
+  positions = [20, 5, 15].map(at_meters => Sign { at_meters })
+  signs = Signs(Signage { positions }, three_aisles, Garage(three_aisles.aisles, start_of_day(0)))
+  expect [(0, 30), (5, 30), (30, 0), (20, 30), (6, 14)].map(
+    ((from, to)) => signs.next_stop(from, to)
+  ) == [5, 15, 20, 30, 14]
+}
