@@ -1,0 +1,63 @@
+// The manager's file: a garage, the people who use it, and the signs and rounds to compare.
+import json { Json }
+import ./clearing { Rounds }
+import ./layout { Layout }
+import ./riders { Mix, Timetable }
+import ./signs { Signage, no_signs }
+
+pub data Study {
+  garage: Layout,
+  trains: Timetable,
+  riders: Mix,
+  signs: Map<Text, Signage> = Map(),
+  rounds: Map<Text, Rounds> = Map(),
+}
+
+Study is Json
+
+// One choice of signs, with one choice of rounds.
+pub data Plan { signs_name: Text, signage: Signage, rounds_name: Text, rounds: Rounds? }
+
+pub data Mistake { message: Text }
+
+// Going without signs, or without rounds, is always a choice.
+pub const without = "none"
+
+pub fn Study.parse(source: [u8]) -> Study {
+  study = json.decode_strict<Study>(source) catch e { fail Mistake { message: "{e}" } }
+  if study.signs.has(without) or study.rounds.has(without) {
+    fail Mistake { message: "the name \"{without}\" is kept for going without signs or rounds" }
+  }
+
+  study.check_aisle_names()
+  study
+}
+
+fn Study.check_aisle_names(self) {
+  var names = Set<Text>()
+  for aisle in @garage.aisles {
+    if not names.add(aisle.name) {
+      fail Mistake { message: "two aisles are named \"{aisle.name}\"" }
+    }
+  }
+
+  for signs_name, signage in @signs {
+    for sign in signage.positions {
+      shown = sign.shows else continue
+      unknown = shown.first_where(name => not names.has(name)) else continue
+      fail Mistake { message: "the signs \"{signs_name}\" show an unknown aisle, \"{unknown}\"" }
+    }
+  }
+}
+
+fn choices<T>(named: Map<Text, T>) -> List<Text> { [without] + named.keys() }
+
+// Every combination, beginning with the one that does nothing.
+pub fn Study.plans(self) -> List<Plan> {
+  choices(@signs).flat_map(signs_name => choices(@rounds).map(rounds_name => Plan {
+    signs_name,
+    signage: if signs_name == without { no_signs } else { @signs[signs_name] },
+    rounds_name,
+    rounds: @rounds.get(rounds_name),
+  }))
+}
