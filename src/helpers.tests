@@ -1,7 +1,8 @@
+import time { TimeOfDay }
 import ./bikes { Bike, BikeId }
 import ./calendar { start_of_day }
-import ./layout { AisleLayout, Layout }
-import ./riders { Rider }
+import ./layout { AisleLayout, Layout, PositiveAmount }
+import ./riders { Rider, Train }
 
 // Every space is at the end of its aisle, and each 10 meters takes 8 seconds.
 pub const three_aisles = Layout {
@@ -10,6 +11,10 @@ pub const three_aisles = Layout {
     AisleLayout { name: "B", at_meters: 20, length_meters: 10, upper: 1 },
     AisleLayout { name: "C", at_meters: 30, length_meters: 10, lower: 1, wide: 1 },
   ],
+}
+
+pub fn train(text: Str, weight: PositiveAmount = 1) -> Train {
+  Train { leaves: TimeOfDay.parse(text) else panic("not a time"), weight }
 }
 
 // A patient rider with five minutes for their train, who never comes back.

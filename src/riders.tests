@@ -1,6 +1,4 @@
-fn train(text: Str, weight: PositiveAmount = 1) -> Train {
-  Train { leaves: TimeOfDay.parse(text) else panic("not a time"), weight }
-}
+import ./helpers { train }
 
 fn draw(mix: Mix, day: Int, seed: Int = 1, run: Int = 0) -> List<Rider> {
   var crowd = Crowd(mix, [train("07:00"), train("08:00", 3)], seed, run)

@@ -1,6 +1,7 @@
 // Plays out what everyone does in one garage, in order of time.
 import ./bikes { BikeId }
 import ./calendar { month_of }
+import ./clearing { Rounds }
 import ./garage { Garage, Place }
 import ./layout { Layout }
 import ./riders { Rider }
@@ -20,6 +21,7 @@ pub type Simulation {
   pub readonly months: List<Tally>,
   layout: Layout,
   signs: Signs,
+  abandoned: Set<BikeId> = Set(),  // those that are still in the garage
   events: Heap<Event> = Heap(),
   events_scheduled: Int = 0,
 }
@@ -60,7 +62,7 @@ fn Simulation.run_next_event(edit self) {
   @advance_to(event.at)
   match take event.action {
     :step(search) => @step(search)
-    :collect(place, id) => _ = @garage.collect(place, id)
+    :collect(place, id) => _ = @garage.collect(place, id)  // `send_staff` counts any loss.
   }
 }
 
@@ -91,5 +93,17 @@ fn Simulation.end_search(edit self, search: Search, ending: Ending) {
   if rider.returns is some(returns) {
     // However late they were, nobody is back before they've reached the platform.
     @schedule(max(returns, on_platform), :collect(place, rider.bike.id))
+  } else {
+    @abandoned.add(rider.bike.id)
+  }
+}
+
+// Staff tag bikes only on the day of a round, but remove overdue ones every day. An owner who comes
+// back counts in the month of the removal, so the last months look no kinder than they are.
+pub fn Simulation.send_staff(edit self, rounds: Rounds, day: Int) {
+  if rounds.is_due(day) { clearing.tag_idle_bikes(edit @garage, rounds) }
+  for bike in clearing.remove_overdue_bikes(edit @garage) {
+    was_abandoned = @abandoned.swap_remove(bike.id)
+    @months[month_of(@garage.now)].record_removal(owner_comes_back: not was_abandoned)
   }
 }

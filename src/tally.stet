@@ -10,6 +10,8 @@ pub type Tally {
   pub readonly missed_trains: Int = 0,
   pub readonly gave_up: Int = 0,
   pub readonly gave_up_needlessly: Int = 0,
+  pub readonly removals: Int = 0,
+  pub readonly owners_came_back: Int = 0,  // for a bike that had been removed
   riders_by_search_seconds: Map<Int, Int> = Map(),
 }
 
@@ -23,6 +25,11 @@ pub fn Tally.record(edit self, visit: Visit) {
   if visit.parking == :street_needlessly { @gave_up_needlessly += 1 }
 }
 
+pub fn Tally.record_removal(edit self, owner_comes_back: Bool) {
+  @removals += 1
+  if owner_comes_back { @owners_came_back += 1 }
+}
+
 pub fn Tally.total(tallies: [Tally]) -> Tally {
   var total = Tally()
   for tally in tallies {
@@ -30,6 +37,8 @@ pub fn Tally.total(tallies: [Tally]) -> Tally {
     total.missed_trains += tally.missed_trains
     total.gave_up += tally.gave_up
     total.gave_up_needlessly += tally.gave_up_needlessly
+    total.removals += tally.removals
+    total.owners_came_back += tally.owners_came_back
     for seconds, riders in tally.riders_by_search_seconds {
       total.riders_by_search_seconds.get_or_insert(seconds, 0) += riders
     }

@@ -1,0 +1,34 @@
+// One run of one plan, from an empty garage to the end of its last month.
+import ./calendar { days_per_month, start_of_day }
+import ./riders { Crowd }
+import ./simulation { Simulation }
+import ./study { Plan, Study }
+import ./tally { Tally }
+
+// The limit keeps the last day within the clock's range.
+pub type Months = Int where 1 <= it <= 100_000
+
+pub data Trial { months: List<Tally> }
+
+pub fn Trial.play(study: Study, plan: Plan, months: Months, seed: Int, run: Int) -> Trial {
+  days = months * days_per_month
+
+  // Riders for a train just after midnight arrive the day before, so they're drawn this far ahead.
+  lead = 1s * study.riders.early_seconds.max
+  var crowd = Crowd(study.riders, study.trains, seed, run), days_drawn = 0
+  var simulation = Simulation(study.garage, plan.signage, start_of_day(0) - lead, months)
+  for day in 0..days {
+    midnight = start_of_day(day + 1)
+    while days_drawn < days and start_of_day(days_drawn) - lead < midnight {
+      for rider in crowd.draw_day(days_drawn) { simulation.add_rider(rider) }
+      days_drawn += 1
+    }
+
+    simulation.run_until(start_of_day(day) + 12h)
+    if plan.rounds is some(rounds) { simulation.send_staff(rounds, day) }
+    simulation.run_until(midnight)
+  }
+
+  simulation.finish()
+  Trial { months: simulation.months }
+}
