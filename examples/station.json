@@ -30,7 +30,18 @@
   "signs": {
     "entrance": { "positions": [{ "at_meters": 0 }] },
     "halfway": { "positions": [{ "at_meters": 28 }] },
-    "both": { "positions": [{ "at_meters": 0 }, { "at_meters": 28 }] }
+    "per-aisle": {
+      "positions": [
+        { "at_meters": 10, "shows": ["A"] },
+        { "at_meters": 17, "shows": ["B"] },
+        { "at_meters": 24, "shows": ["C"] },
+        { "at_meters": 31, "shows": ["D"] },
+        { "at_meters": 45, "shows": ["E"] },
+        { "at_meters": 52, "shows": ["F"] },
+        { "at_meters": 59, "shows": ["G"] },
+        { "at_meters": 66, "shows": ["H"] }
+      ]
+    }
   },
   "rounds": {
     "quarterly": { "every_days": 91, "tag_after_days": 28, "notice_days": 28 },

@@ -21,14 +21,14 @@ test "a bad value is refused with its place in the file" {
   expect mistake_after(`"lower": 60`, `"lowr": 60`)
     == `"garage.aisles[7]": line 12: lowr isn't allowed here. Did you mean lower?`
   expect mistake_after(`"every_days": 7`, `"every_days": 0`)
-    == `"rounds.*.every_days, line 38": must be 1 to 1000000`
+    == `"rounds.*.every_days, line 49": must be 1 to 1000000`
   expect mistake_after("06:42", "25:00")
     == `"trains[0].leaves": must be a time of day, such as 09:30`
   expect mistake_after("0.3", each("101", `"NaN"`))
     == `"riders.never_return_percent": must be 0 to 100`
   expect mistake_after(`"long_trip_percent": 0.3`, `"early_seconds": { "min": 2, "max": 1 }`)
     == `"riders.early_seconds": has a min above its max`
-  expect mistake_after("weekly", "monthly") == `"rounds.*, line 39": appears twice`
+  expect mistake_after("weekly", "monthly") == `"rounds.*, line 50": appears twice`
 }
 
 test "names have to be clear" {

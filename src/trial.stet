@@ -1,5 +1,7 @@
 // One run of one plan, from an empty garage to the end of its last month.
+import parallel
 import ./calendar { days_per_month, start_of_day }
+import ./layout { PositiveAmount }
 import ./riders { Crowd }
 import ./simulation { Simulation }
 import ./study { Plan, Study }
@@ -8,9 +10,16 @@ import ./tally { Tally }
 // The limit keeps the last day within the clock's range.
 pub type Months = Int where 1 <= it <= 100_000
 
+// How much to play. Each run has its own riders, who are the same under every plan.
+pub data Series { months: Months, runs: PositiveAmount, seed: Int }
+
 pub data Trial { months: List<Tally> }
 
-pub fn Trial.play(study: Study, plan: Plan, months: Months, seed: Int, run: Int) -> Trial {
+pub fn Series.play(self, study: Study, plan: Plan) -> List<Trial> {
+  parallel.filled_by(@runs, run => Trial.play(study, plan, @months, @seed, run))
+}
+
+fn Trial.play(study: Study, plan: Plan, months: Months, seed: Int, run: Int) -> Trial {
   days = months * days_per_month
 
   // Riders for a train just after midnight arrive the day before, so they're drawn this far ahead.
