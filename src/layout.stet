@@ -18,6 +18,8 @@ pub fn AisleLayout.racks(self) -> RackCounts {
   RackCounts { lower: @lower, upper: @upper, wide: @wide }
 }
 
+pub fn AisleLayout.spaces(self) -> Int { @lower + @upper + @wide }
+
 pub type Aisles = List<AisleLayout> where it.size > 0, "needs at least one aisle"
 
 pub data Layout {

@@ -5,24 +5,33 @@ import system
 import ./comparison
 import ./layout { PositiveAmount }
 import ./report
-import ./study { Mistake, Study }
+import ./study { Mistake, Study, without }
 import ./trial { Months, Series }
 
 // Simulates months of mornings in a station's bicycle garage, and ranks the study's signs and
 // clearing rounds by the number of trains missed.
 data Options {
   study: cli.File,           // a JSON file of aisles, trains, riders, signs and rounds
+  signs: Text?,              // show one plan month by month, with these signs or "none"
+  rounds: Text?,             // the same, with these rounds or "none"
   months: Months = 6,        // how many months of 28 days each run lasts
   runs: PositiveAmount = 8,  // how many times to play them, each with new riders
   seed: Int = 1,             // the same seed brings the same riders
 }
 
-Options is cli.Cli { study as "STUDY" }
+Options is cli.Cli {
+  study as "STUDY", signs as "--signs NAME", rounds as "--rounds NAME"
+}
 
 fn make_report(options: Options) -> Text {
   study = Study.parse(io.read(options.study.path()))
   series = Series { months: options.months, runs: options.runs, seed: options.seed }
-  report.ranking(study, series, comparison.rank_plans(study, series))
+  if options.signs is none and options.rounds is none {
+    return report.ranking(study, series, comparison.rank_plans(study, series))
+  }
+
+  plan = study.find_plan(options.signs else without, options.rounds else without)
+  report.close_up(study, series, plan, series.play(study, plan))
 }
 
 fn main() -> u8 {

@@ -50,12 +50,45 @@ test "plans are ranked by missed trains" with scenarios {
   })
 }
 
+test "one plan is shown month by month" with scenarios {
+  stdout = """
+    2 spaces, and 20 visits a month.
+    3 runs of 2 months from an empty garage, with seed 1.
+    Counts are means for a month of 28 days. Times are minutes:seconds.
+
+    The months under signs "none" with rounds "weekly".
+    The racks are counted at noon on each month's last Friday.
+
+            bikes    of them  missed  search  search  gave  despite    bikes      owner
+    month  inside  abandoned  trains  median     95%    up     room  removed  came back
+        1     2.0        2.0    15.0    0:40    0:40  11.0      0.0      7.0        0.0
+        2     2.0        2.0    16.0    0:40    0:40  12.0      0.0      8.0        0.0
+
+    The aisles at the last count: x is abandoned, # is in use and . is free.
+
+                                                      free   free  free
+    aisle  spaces                                    lower  upper  wide
+    A      xxxxxxxxxxxxxxxxxxxxxxxxxxxxxxxxxxxxxxxx    0.0      -     -
+    B      xxxxxxxxxxxxxxxxxxxxxxxxxxxxxxxxxxxxxxxx    0.0      -     -
+
+    """
+  with_tool(() => {
+    expect run_command("tiny --months 2 --runs 3 --rounds weekly") == CommandResult { stdout }
+  })
+}
+
 test "bad input is refused" with scenarios {
   with_tool(() => {
     expect run_command("x")
       == CommandResult { exit_code: 2, stderr: "garage: \"x\": no such file or folder\n" }
     expect run_command("bad")
       == CommandResult { exit_code: 2, stderr: "garage: \"garage\": is needed\n" }
+    expect run_command("tiny --signs neon") == CommandResult {
+      exit_code: 2,
+      stderr: "garage: no signs are named \"neon\". Choose from: none, door\n",
+    }
+
+    expect run_command("tiny --rounds daily").exit_code == 2
     expect run_command("tiny --months 0").exit_code == 2
     expect run_command("tiny --runs 0").exit_code == 2
   })

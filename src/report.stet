@@ -1,11 +1,14 @@
 // The text that the manager reads.
 import printf
 import unicode
+import ./bikes { Rack }
 import ./calendar { days_per_month }
 import ./comparison { Score }
+import ./layout { AisleLayout }
+import ./simulation { AisleUse }
 import ./study { Plan, Study }
 import ./tally { Tally }
-import ./trial { Series }
+import ./trial { Series, Trial }
 
 // A value, with the two lines of its column's heading.
 data Cell { above: Text, below: Text, value: Text, align: unicode.Align }
@@ -24,9 +27,11 @@ fn format_rows(rows: [List<Cell>]) -> Text {
   unicode.format_table(lines, rows[0].map(cell => cell.align))
 }
 
+fn rounded_ratio(total: Int, count: Int) -> Int { (2 * total + count) / (2 * count) }
+
 // Something rare isn't rounded down to look as if it never happens.
 fn mean(total: Int, count: Int) -> Text {
-  tenths = (total * 20 + count) / (count * 2)
+  tenths = rounded_ratio(total * 10, count)
   if tenths == 0 and total > 0 { "<0.1" } else { "{tenths / 10}.{tenths % 10}" }
 }
 
@@ -47,10 +52,12 @@ fn tally_cells(tally: Tally, months: Int) -> List<Cell> {
 }
 
 fn introduction(study: Study, series: Series, riders_per_month: Int) -> Text {
-  spaces = study.garage.aisles.sum(aisle => aisle.lower + aisle.upper + aisle.wide)
+  spaces = study.garage.aisles.sum(aisle => aisle.spaces()).with_noun("space", "spaces")
+  runs = series.runs.with_noun("run", "runs")
+  months = series.months.with_noun("month", "months")
   """
-    {spaces.with_noun("space", "spaces")}, and {riders_per_month.with_noun("visit", "visits")} a month.
-    {series.runs.with_noun("run", "runs")} of {series.months.with_noun("month", "months")} from an empty garage, with seed {series.seed}.
+    {spaces}, and {riders_per_month.with_noun("visit", "visits")} a month.
+    {runs} of {months} from an empty garage, with seed {series.seed}.
     Counts are means for a month of {days_per_month} days. Times are minutes:seconds.
 
     """
@@ -93,6 +100,65 @@ fn verdict(best: Score, next: Score, series: Series) -> Text {
 
     """
 }
+
+// One plan's months, and how its aisles end up.
+pub fn close_up(study: Study, series: Series, plan: Plan, trials: [Trial]) -> Text {
+  aisles = study.garage.aisles
+  aisle_rows = List.filled_by(aisles.size, index => {
+    aisle_cells(aisles[index], trials.map(trial => trial.censuses[series.months - 1].aisles[index]))
+  })
+
+  sections: List<Text> = [
+    introduction(study, series, trials[0].months[0].riders),
+    "The months under {describe(plan)}.\nThe racks are counted at noon on each month's last Friday.\n",
+    format_rows(List.filled_by(series.months, month => month_cells(month, trials))),
+    "The aisles at the last count: x is abandoned, # is in use and . is free.\n",
+    format_rows(aisle_rows),
+  ]
+
+  sections.join("\n")
+}
+
+fn month_cells(month: Int, trials: [Trial]) -> List<Cell> {
+  tally = Tally.total(trials.map(trial => trial.months[month]))
+  aisles = trials.flat_map(trial => trial.censuses[month].aisles)
+  cells: List<Cell> = [
+    figure("", "month", "{month + 1}"),
+    figure(
+      "bikes",
+      "inside",
+      mean(aisles.sum(aisle => aisle.in_use + aisle.abandoned), trials.size),
+    ),
+    figure("of them", "abandoned", mean(aisles.sum(aisle => aisle.abandoned), trials.size)),
+    figure("missed", "trains", mean(tally.missed_trains, trials.size)),
+  ]
+
+  cells + tally_cells(tally, trials.size)
+}
+
+fn aisle_cells(aisle: AisleLayout, runs: [AisleUse]) -> List<Cell> {
+  picture =
+    bar(runs.sum(run => run.abandoned), runs.sum(run => run.in_use), aisle.spaces() * runs.size)
+  var cells: List<Cell> = [label("aisle", aisle.name), label("spaces", picture)]
+  for rack in Rack.all {
+    free = mean(runs.sum(run => run.free.count(rack)), runs.size)
+    cells.push(figure("free", rack.name, if aisle.racks().count(rack) == 0 { "-" } else { free }))
+  }
+
+  cells
+}
+
+const bar_width = 40
+
+fn bar(abandoned: Int, in_use: Int, spaces: Int) -> Text {
+  if spaces == 0 { return "" }
+  crosses = rounded_ratio(abandoned * bar_width, spaces)
+  taken = rounded_ratio((abandoned + in_use) * bar_width, spaces)
+  "x".repeat(crosses) + "#".repeat(taken - crosses) + ".".repeat(bar_width - taken)
+}
+
+expect bar(10, 41, 100) == "xxxx################...................."
+expect bar(0, 0, 0) == ""
 
 expect [mean(0, 3), mean(1, 21), mean(1, 20), mean(2, 3), mean(199, 20)]
   == ["0.0", "<0.1", "0.1", "0.7", "10.0"]

@@ -1,5 +1,5 @@
 // Plays out what everyone does in one garage, in order of time.
-import ./bikes { BikeId }
+import ./bikes { BikeId, RackCounts }
 import ./calendar { month_of }
 import ./clearing { Rounds }
 import ./garage { Garage, Place }
@@ -106,4 +106,17 @@ pub fn Simulation.send_staff(edit self, rounds: Rounds, day: Int) {
     was_abandoned = @abandoned.swap_remove(bike.id)
     @months[month_of(@garage.now)].record_removal(owner_comes_back: not was_abandoned)
   }
+}
+
+pub data AisleUse { in_use: Int, abandoned: Int, free: RackCounts }
+pub data Census { aisles: List<AisleUse> }
+
+pub fn Simulation.census(self) -> Census {
+  aisles = @garage.aisles.map(aisle => {
+    ids = aisle.spaces.filter_map(space => space.parked?.bike.id)
+    abandoned = ids.count(id => @abandoned.has(id))
+    AisleUse { in_use: ids.size - abandoned, abandoned, free: aisle.free }
+  })
+
+  Census { aisles }
 }

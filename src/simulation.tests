@@ -36,6 +36,18 @@ test "giving up is needless only if a suitable space is free" {
   expect (full.gave_up, full.gave_up_needlessly, full.missed_trains) == (1, 0, 1)
 }
 
+test "a census tells abandoned bikes from those in use" {
+  var simulation = Simulation(three_aisles, no_signs, start, 1)
+  simulation.add_rider(rider(1))
+  simulation.add_rider(Rider { ..rider(2), returns: start + 8h })
+  simulation.run_until(start + 1h)
+  expect simulation.census().aisles == [
+    AisleUse { in_use: 0, abandoned: 1, free: RackCounts {} },
+    AisleUse { in_use: 1, abandoned: 0, free: RackCounts {} },
+    AisleUse { in_use: 0, abandoned: 0, free: RackCounts { lower: 1, wide: 1 } },
+  ]
+}
+
 // Aisle A fills after 16 seconds. The second rider needs 24 if they skip it, and 40 if they try it.
 fn second_search(second: Rider, sign: Sign) -> Int? {
   signage = Signage { positions: [sign], refresh_seconds: 60 }

@@ -54,10 +54,22 @@ fn choices<T>(named: Map<Text, T>) -> List<Text> { [without] + named.keys() }
 
 // Every combination, beginning with the one that does nothing.
 pub fn Study.plans(self) -> List<Plan> {
-  choices(@signs).flat_map(signs_name => choices(@rounds).map(rounds_name => Plan {
-    signs_name,
-    signage: if signs_name == without { no_signs } else { @signs[signs_name] },
-    rounds_name,
-    rounds: @rounds.get(rounds_name),
-  }))
+  choices(@signs)
+    .flat_map(signs_name => choices(@rounds).map(rounds_name => @plan(signs_name, rounds_name)))
+}
+
+pub fn Study.find_plan(self, signs_name: Str, rounds_name: Str) -> Plan {
+  check_choice("signs", signs_name, choices(@signs))
+  check_choice("rounds", rounds_name, choices(@rounds))
+  @plan(signs_name, rounds_name)
+}
+
+fn check_choice(what: Str, name: Str, names: [Text]) {
+  if names.has(name) { return }
+  fail Mistake { message: "no {what} are named \"{name}\". Choose from: {names.join(", ")}" }
+}
+
+fn Study.plan(self, signs_name: Str, rounds_name: Str) -> Plan {
+  signage = if signs_name == without { no_signs } else { @signs[signs_name] }
+  Plan { signs_name, signage, rounds_name, rounds: @rounds.get(rounds_name) }
 }

@@ -3,7 +3,7 @@ import parallel
 import ./calendar { days_per_month, start_of_day }
 import ./layout { PositiveAmount }
 import ./riders { Crowd }
-import ./simulation { Simulation }
+import ./simulation { Census, Simulation }
 import ./study { Plan, Study }
 import ./tally { Tally }
 
@@ -13,7 +13,10 @@ pub type Months = Int where 1 <= it <= 100_000
 // How much to play. Each run has its own riders, who are the same under every plan.
 pub data Series { months: Months, runs: PositiveAmount, seed: Int }
 
-pub data Trial { months: List<Tally> }
+pub data Trial { months: List<Tally>, censuses: List<Census> }
+
+// Each month's racks are counted on its last Friday, when commuters and weekend parkers overlap.
+const census_day = 25
 
 pub fn Series.play(self, study: Study, plan: Plan) -> List<Trial> {
   parallel.filled_by(@runs, run => Trial.play(study, plan, @months, @seed, run))
@@ -24,7 +27,9 @@ fn Trial.play(study: Study, plan: Plan, months: Months, seed: Int, run: Int) -> 
 
   // Riders for a train just after midnight arrive the day before, so they're drawn this far ahead.
   lead = 1s * study.riders.early_seconds.max
-  var crowd = Crowd(study.riders, study.trains, seed, run), days_drawn = 0
+  var crowd = Crowd(study.riders, study.trains, seed, run)
+  var days_drawn = 0
+  var censuses = List<Census>()
   var simulation = Simulation(study.garage, plan.signage, start_of_day(0) - lead, months)
   for day in 0..days {
     midnight = start_of_day(day + 1)
@@ -34,10 +39,11 @@ fn Trial.play(study: Study, plan: Plan, months: Months, seed: Int, run: Int) -> 
     }
 
     simulation.run_until(start_of_day(day) + 12h)
+    if day % days_per_month == census_day { censuses.push(simulation.census()) }
     if plan.rounds is some(rounds) { simulation.send_staff(rounds, day) }
     simulation.run_until(midnight)
   }
 
   simulation.finish()
-  Trial { months: simulation.months }
+  Trial { months: simulation.months, censuses }
 }
