@@ -25,6 +25,7 @@ pub fn rider(id: Int, arrives: Moment = start_of_day(0)) -> Rider {
     train_leaves: arrives + 5m,
     patience: 1h,
     follows_signs: true,
+    habit: none,
     returns: none,
   }
 }

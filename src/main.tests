@@ -16,6 +16,7 @@ const tiny_study = """
       "commuters_per_weekday": 1,
       "never_return_percent": 100,
       "follow_signs_percent": 100,
+      "usual_aisle_percent": 0,
       "early_seconds": \{ "min": 120, "max": 120 }
     },
     "signs": \{ "door": \{ "positions": [\{ "at_meters": 0 }] } },

@@ -20,6 +20,7 @@ pub data Mix {
   cargo_bikes_per_weekday: Amount = 0,
   cannot_lift_percent: Percent = 30.0,
   follow_signs_percent: Percent = 80.0,
+  usual_aisle_percent: Percent = 10.0,
   never_return_percent: Percent = 0.3,
   long_trip_percent: Percent = 0.3,
   long_trip_days: Range = Range { min: 7, max: 42 },
@@ -33,6 +34,7 @@ pub data Rider {
   train_leaves: Moment,
   patience: Duration,
   follows_signs: Bool,
+  habit: u32?,       // picks the aisle that they try first, if they have a usual one
   returns: Moment?,  // none if the bike is abandoned
 }
 
@@ -83,6 +85,7 @@ fn Crowd.draw_rider(edit self, kind: Kind, day: Int) -> Rider {
     train_leaves,
     patience: 1s * @mix.patience_seconds.draw(edit @rng),
     follows_signs: @happens(@mix.follow_signs_percent),
+    habit: if @happens(@mix.usual_aisle_percent) { u32.wrap(@rng.next()) } else { none },
     returns: @draw_absence(kind, weekday_of(day)).map(absence => train_leaves + absence),
   }
 }

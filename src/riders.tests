@@ -42,6 +42,7 @@ test "a large crowd has the shares that were asked for, and a different bike eac
   expect 400 < riders.count(rider => rider.returns is none) < 600
   expect 2800 < riders.count(rider => not rider.bike.rider_can_lift) < 3200
   expect 7800 < riders.count(rider => rider.follows_signs) < 8200
+  expect 850 < riders.count(rider => rider.habit is not none) < 1150
   expect 7300 < riders.count(rider => rider.train_leaves == start_of_day(0) + 8h) < 7700
   expect Set.of(riders.map(rider => rider.bike.id)).size == 10_000
 }

@@ -10,6 +10,7 @@ type Destination = corridor | space(Place) | out_of_full_aisle
 pub type Search {
   pub readonly rider: Rider,
   hopeful_aisles: List<Int>,  // those that the rider hasn't ruled out
+  usual_aisle: Int?,
   destination: Destination = :corridor,
   at_meters: Int = 0,  // where the destination is along the corridor
 }
@@ -24,7 +25,12 @@ pub fn Search.new(rider: Rider, layout: Layout) -> Search {
     if aisle.racks().has_space_for(rider.bike) { hopeful_aisles.push(index) }
   }
 
-  Search { rider, hopeful_aisles }
+  var usual_aisle: Int? = none
+  if rider.habit is some(habit) and not hopeful_aisles.is_empty() {
+    usual_aisle = hopeful_aisles[Int(habit) % hopeful_aisles.size]
+  }
+
+  Search { rider, hopeful_aisles, usual_aisle }
 }
 
 // Call this when the rider enters the garage, and again at the end of each walk.
@@ -43,7 +49,7 @@ fn Search.walk_corridor(edit self, garage: Garage, layout: Layout, signs: Signs)
     @hopeful_aisles.retain(aisle => not signs.says_full(@at_meters, aisle, @rider.bike))
   }
 
-  aisle = @handiest_aisle(layout) else return :ends(:gave_up)
+  aisle = @next_aisle(layout) else return :ends(:gave_up)
   opening = layout.aisles[aisle].at_meters
   if opening == @at_meters {
     return @walk_aisle(garage, layout, Place { aisle, space: 0 }, 0)
@@ -56,8 +62,10 @@ fn Search.walk_corridor(edit self, garage: Garage, layout: Layout, signs: Signs)
   :walks(walk)
 }
 
-// The aisle that's the least out of the way to the stairs, and of those the nearest.
-fn Search.handiest_aisle(self, layout: Layout) -> Int? {
+// The rider's usual aisle comes first. After that, it's the one that's the least out of the way to
+// the stairs, and of those the nearest.
+fn Search.next_aisle(self, layout: Layout) -> Int? {
+  if @usual_aisle is some(usual) and @hopeful_aisles.has(usual) { return usual }
   @hopeful_aisles.min_by(aisle => {
     opening = layout.aisles[aisle].at_meters
     distance = (opening - @at_meters).abs()

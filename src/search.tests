@@ -57,3 +57,15 @@ test "the walk to the train goes by the stairs" {
   far_stairs = Layout { ..three_aisles, stairs_at_meters: 40 }
   expect hunt(rider(1), [], far_stairs) == (:parked(in_a), 16s, 20s + 32s + 60s)
 }
+
+test "a rider tries their usual aisle first, and then works back toward the stairs" {
+  regular = Rider { ..rider(1), habit: 2 }
+  expect hunt(regular, []) == (:parked(in_c), 32s, 20s + 32s + 60s)
+  expect hunt(regular, [in_c]) == (:parked(in_b), 56s, 40s + 24s + 60s)
+}
+
+test "a rider gives up at once if the garage has no rack of their kind" {
+  cargo = Rider { ..rider(1), bike: Bike { id: BikeId(1), is_cargo: true }, habit: 0 }
+  no_bays = Layout { aisles: [three_aisles.aisles[0]] }
+  expect hunt(cargo, [], no_bays) == (:gave_up, 0s, 180s + 60s)
+}
