@@ -9,7 +9,8 @@ import ./search { Ending, Search }
 import ./signs { Signage, Signs }
 import ./tally { Parking, Tally, Visit }
 
-type Action = step(Search) | collect(Place, BikeId)
+// A search is boxed because the queue moves its events around a lot.
+type Action = step(Box<Search>) | collect(Place, BikeId)
 
 // Events at the same moment happen in the order in which they were scheduled.
 data Event { at: Moment, number: Int, action: Action }
@@ -34,7 +35,7 @@ pub fn Simulation.new(layout: Layout, signage: Signage, start: Moment, months: S
 
 // The rider's arrival mustn't be in the past.
 pub fn Simulation.add_rider(edit self, rider: Rider) {
-  @schedule(rider.arrives, :step(Search(rider, @layout)))
+  @schedule(rider.arrives, :step(Box.of(Search(rider, @layout))))
 }
 
 fn Simulation.schedule(edit self, at: Moment, take action: Action) {
@@ -66,7 +67,7 @@ fn Simulation.run_next_event(edit self) {
   }
 }
 
-fn Simulation.step(edit self, take search: Search) {
+fn Simulation.step(edit self, take search: Box<Search>) {
   match search.step(edit @garage, @layout, @signs) {
     :walks(time) => @schedule(@garage.now + time, :step(search))
     :ends(ending) => @end_search(search, ending)
