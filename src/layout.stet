@@ -26,7 +26,7 @@ pub data Layout {
   aisles: Aisles,
   stairs_at_meters: Amount = 0,   // where the way to the platform leaves the corridor
   platform_seconds: Amount = 60,  // from there to the train's door
-  street_seconds: Amount = 180,   // to leave a bike outside, and get back to the entrance
+  street_seconds: Amount = 300,   // to leave a bike outside, and get back to the entrance
 }
 
 // People walk at 1.25 meters a second, with a bike or without.

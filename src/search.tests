@@ -45,12 +45,12 @@ test "riders skip the aisles that have no rack for them" {
 
 test "a rider who runs out of patience goes to the street, though the far aisle is empty" {
   expect hunt(Rider { ..rider(1), patience: 48s }, [in_a, in_b])
-    == (:gave_up, 48s, 16s + 180s + 60s)
+    == (:gave_up, 48s, 16s + 300s + 60s)
   expect hunt(Rider { ..rider(1), patience: 49s }, [in_a, in_b]).0 == :parked(in_c)
 }
 
 test "a rider gives up after trying every aisle" {
-  expect hunt(rider(1), [in_a, in_b, in_c]) == (:gave_up, 72s, 24s + 180s + 60s)
+  expect hunt(rider(1), [in_a, in_b, in_c]) == (:gave_up, 72s, 24s + 300s + 60s)
 }
 
 test "the walk to the train goes by the stairs" {
@@ -67,5 +67,5 @@ test "a rider tries their usual aisle first, and then works back toward the stai
 test "a rider gives up at once if the garage has no rack of their kind" {
   cargo = Rider { ..rider(1), bike: Bike { id: BikeId(1), is_cargo: true }, habit: 0 }
   no_bays = Layout { aisles: [three_aisles.aisles[0]] }
-  expect hunt(cargo, [], no_bays) == (:gave_up, 0s, 180s + 60s)
+  expect hunt(cargo, [], no_bays) == (:gave_up, 0s, 300s + 60s)
 }

@@ -70,3 +70,34 @@ test "a sign helps only with the aisles on it, and only the riders who follow it
   expect second_search(late, Sign { at_meters: 0, shows: ["B", "C"] }) == 40
   expect second_search(Rider { ..late, follows_signs: false }, Sign { at_meters: 0 }) == 40
 }
+
+type Days = Int where 0 <= it <= 4
+
+test "the tally agrees with the garage's own books" (
+  visits: List<(Days, u8, Days?)>,
+  tag_after_days: Days,
+  notice_days: Days,
+) {
+  var simulation = Simulation(three_aisles, no_signs, start, 1)
+  for id, (day, second, days_away) in visits {
+    arrives = start_of_day(day) + 8h + 1s * Int(second)
+    returns = days_away.map(days => start_of_day(day + days) + 18h)
+    simulation.add_rider(Rider { ..rider(id, arrives), returns })
+  }
+
+  for day in 0..15 {
+    simulation.run_until(start_of_day(day) + 12h)
+    simulation.send_staff(Rounds { every_days: 1, tag_after_days, notice_days }, day)
+  }
+
+  simulation.finish()
+  tally = simulation.months[0]
+  garage = simulation.garage
+  expect tally.riders == visits.size
+  expect (tally.riders - tally.gave_up, tally.removals) == (garage.arrivals, garage.removals)
+  expect garage.arrivals == garage.departures + garage.removals
+
+  // If everyone found a space, then just those who stayed away too long have lost their bikes.
+  overdue = visits.count(visit => visit.2 is some(days) and days >= tag_after_days + notice_days)
+  expect overdue - tally.gave_up <= tally.owners_came_back <= overdue
+}
