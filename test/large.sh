@@ -1,0 +1,42 @@
+#!/bin/sh
+# Runs the built program on a garage as big as Utrecht's, and on the largest numbers that it accepts.
+set -eu
+
+aisles=$(seq 1 50 | while read -r n; do
+  printf '{"name":"%s","at_meters":%s,"length_meters":30,"lower":120,"upper":120,"wide":10}\n' "$n" $((n * 3))
+done | paste -sd, -)
+cat > city.json <<END
+{
+  "garage": { "aisles": [$aisles] },
+  "trains": [{ "leaves": "07:00" }, { "leaves": "07:30" }, { "leaves": "08:00" }, { "leaves": "08:30" }],
+  "riders": {
+    "commuters_per_weekday": 9000, "weekend_parkers_per_week": 2000, "cargo_bikes_per_weekday": 300,
+    "usual_aisle_percent": 80
+  },
+  "signs": { "entrance": { "positions": [{ "at_meters": 0 }] } },
+  "rounds": { "weekly": { "every_days": 7, "tag_after_days": 7, "notice_days": 7 } }
+}
+END
+"$PROGRAM" city.json --signs entrance --rounds weekly --months 1 --runs 1 > out
+grep -qF '12,500 spaces, and 194,000 visits a month.' out  # 20 * 9,300 + 4 * 2,000
+
+most=1000000
+longest="{ \"min\": $most, \"max\": $most }"
+cat > extreme.json <<END
+{
+  "garage": {
+    "stairs_at_meters": $most, "platform_seconds": $most, "street_seconds": $most,
+    "aisles": [{ "name": "A", "at_meters": $most, "length_meters": $most, "lower": $most, "upper": $most, "wide": $most }]
+  },
+  "trains": [{ "leaves": "00:00", "weight": $most }],
+  "riders": {
+    "commuters_per_weekday": 1, "long_trip_percent": 100,
+    "long_trip_days": $longest, "early_seconds": $longest, "patience_seconds": $longest
+  },
+  "rounds": { "slow": { "every_days": $most, "tag_after_days": $most, "notice_days": $most } }
+}
+END
+"$PROGRAM" extreme.json --months 1 --runs 1 > out
+
+# The corridor takes 800,000 seconds, and the way to the platform loses every train.
+grep -qE '^none +slow +20\.0 +20\.0 +13333:' out
