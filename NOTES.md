@@ -1,8 +1,9 @@
 # Notes
 
 ## Open questions
-- The spec gives no figures for how riders behave. The program's defaults will be guesses, which the manager can replace.
-- It doesn't say what a rider does who finds no space. Here they give up, park in the street, and may still catch their train.
+- The spec gives no figures for how riders behave. The defaults in README.md and the times below are guesses. Are there counts from a real station to set them by?
+- It doesn't say what a rider does who finds no space. Here they give up, park in a street that never fills, and may still catch their train. If `street_seconds` is set very low, a full garage can look good.
+- Should a run begin with the abandoned bikes that a garage already has? For now it begins empty, so the report also gives the last month's missed trains.
 
 ## Rules that must always hold
 1. The bikes in the garage always equal arrivals minus departures and removals.
@@ -11,3 +12,17 @@
 4. Nobody rides off on someone else's bike.
 5. A sign is stale but never wrong: it shows the spaces that were free at its last refresh.
 6. The comparison is fair: every plan meets the same riders, and the same seed gives the same report.
+
+## Other rules
+- A run begins on a Monday, and a month is 28 days. A visit counts in the month of its train.
+- Commuters and cargo bikes come from Monday to Friday, and are back 7 to 11 hours after their train. Half of the weekend parkers leave on Friday and half on Saturday, and they're back on Sunday or Monday.
+- Each visit is drawn afresh, so riders don't learn from one day to the next. Values near the middle of a range are the likeliest.
+- Only cargo bikes may use wide bays. Each kind of rack is spread evenly along its aisle.
+- People walk at 1.25 meters a second, and never block each other. Parking takes 20 seconds in a lower rack, 40 in an upper one and 30 in a wide bay.
+- Riders know which kinds of rack each aisle has. After any usual aisle, they try the one that's the least out of their way to the stairs, and take its first suitable space. Whoever reaches a space first gets it.
+- A full aisle costs the walk to its end and back. A rider never tries an aisle again that they've found full, or that a sign has shown as full for their bike.
+- A rider gives up on leaving a full aisle with their patience spent, or when no aisle is left to try.
+- Search time runs from the entrance until the rider reaches a space or gives up. Reaching the train just as it leaves is catching it.
+- Staff work at noon. The first round is on the first day, and overdue bikes are removed every day. Staff know how long a bike has stood, but not whether it's abandoned.
+- A removed bike whose owner comes back counts in the month of its removal, even if the owner is only back after the run.
+- Plans that tie on missed trains are ranked by the fewest owners who lost a bike, and then by their order in the file. `none` is always a choice of signs and of rounds, and comes first.
