@@ -2,7 +2,9 @@ import ./clearing { Rounds }
 import ./helpers { three_aisles, train }
 import ./layout { AisleLayout, Amount, Layout }
 import ./riders { Mix, Range, Timetable }
-import ./signs { Signage, no_signs }
+import ./model { Diary }
+import ./bikes { Rack }
+import ./signs { Sign, Signage, no_signs }
 
 fn plan_with(rounds: Rounds?, signage: Signage = no_signs) -> Plan {
   Plan { signs_name: "signs", signage, rounds_name: "rounds", rounds }
@@ -82,4 +84,109 @@ test "in any garage and under any plan, each rider's search ends and is counted 
   study = Study { garage: Layout { aisles, stairs_at_meters }, trains, riders }
   trial = Trial.play(study, plan_with(rounds, signage), 2, seed, 0)
   expect trial.months.map(month => month.riders) == [132, 132]
+}
+
+test "each run of a series has riders of its own" {
+  riders = Mix { commuters_per_weekday: 4 }
+  study = Study { garage: three_aisles, trains: [train("08:00")], riders }
+  trials = Series { months: 1, runs: 3, seed: 5 }.play(study, plan_with(none))
+  expect trials.size == 3
+  for run, trial in trials {
+    expect trial.months == Trial.play(study, plan_with(none), 1, 5, run).months
+    expect trials.count(other => other.months == trial.months) == 1
+  }
+}
+
+test "the racks are counted at noon on each month's last Friday, before the staff come" {
+  aisle = AisleLayout { name: "A", at_meters: 0, length_meters: 0, lower: 50 }
+  riders = Mix { ..deserters, early_seconds: Range { min: 0, max: 0 } }
+  sweep = Rounds { every_days: 1, tag_after_days: 0, notice_days: 0 }
+
+  // The last Friday is the twentieth workday, and its rider parks just as the train leaves.
+  cases: List<(Str, Rounds?, List<Int>)> = [
+    ("12:00", none, [20, 40]),
+    ("12:01", none, [19, 39]),
+    ("12:00", sweep, [1, 1]),
+  ]
+  for (leaves, rounds, bikes) in cases {
+    study = Study { garage: Layout { aisles: [aisle] }, trains: [train(leaves)], riders }
+    trial = Trial.play(study, plan_with(rounds), 2, 1, 0)
+    expect trial.censuses.map(census => census.aisles[0].abandoned) == bikes
+  }
+}
+
+fn expect_same_month(trial: Trial, diary: Diary, month: Int) {
+  tally = trial.months[month]
+  visits = diary.visits.filter(visit => visit.month == month)
+  expect tally.riders == visits.size
+  expect tally.missed_trains == visits.count(visit => visit.missed_train)
+  expect tally.gave_up == visits.count(visit => visit.gave_up)
+  expect tally.gave_up_needlessly == visits.count(visit => visit.despite_room)
+  for percent in 5..=100 by 5 {
+    expect tally.search_seconds(percent) == model.percentile(visits, percent)
+  }
+
+  removals = diary.removals.filter(removal => removal.month == month)
+  expect tally.removals == removals.size
+  expect tally.owners_came_back == removals.count(removal => removal.owner_came_back)
+
+  for index, aisle in trial.censuses[month].aisles {
+    spaces = diary.counted.filter(space => space.month == month and space.aisle == index)
+    expect aisle.in_use == spaces.count(space => space.use == :in_use)
+    expect aisle.abandoned == spaces.count(space => space.use == :abandoned)
+    for rack in Rack.all {
+      expect aisle.free.count(rack)
+        == spaces.count(space => space.use == :free and space.rack == rack)
+    }
+  }
+}
+
+type Meters = Int where 0 <= it <= 40
+
+// These riders get in each other's way, and have little time or patience to spare.
+const rush = Mix {
+  commuters_per_weekday: 6,
+  weekend_parkers_per_week: 3,
+  cargo_bikes_per_weekday: 1,
+  usual_aisle_percent: 30.0,
+  never_return_percent: 3.0,
+  long_trip_percent: 5.0,
+  long_trip_days: Range { min: 1, max: 9 },
+  early_seconds: Range { min: 90, max: 200 },
+  patience_seconds: Range { min: 10, max: 150 },
+}
+
+test "a run agrees with the plain model" (
+  shapes: [(Meters, Meters, Few, Few, Few); 3],
+  stairs_at_meters: Meters,
+  signs: [(Meters, List<Few>?)?; 3],
+  refresh: u8,
+  days: (Few, Few, Few)?,
+  seed: Int,
+) {
+  aisles = List.filled_by(3, index => {
+    (at_meters, length_meters, lower, upper, wide) = shapes[index]
+    AisleLayout { name: "{index}", at_meters, length_meters, lower, upper, wide }
+  })
+
+  positions = signs.filter_map(sign => {
+    (at_meters, shown) = try sign
+    Sign { at_meters, shows: shown.map(indexes => indexes.map(index => "{index}")) }
+  })
+
+  rounds = days.map(((gap, tag_after_days, notice_days)) => Rounds {
+    every_days: gap + 1,
+    tag_after_days,
+    notice_days,
+  })
+
+  plan = plan_with(rounds, Signage { positions, refresh_seconds: Int(refresh) + 1 })
+  garage = Layout { aisles, stairs_at_meters, platform_seconds: 45, street_seconds: 70 }
+
+  // The later trains' riders meet the staff, and the morning's riders who are coming back.
+  trains = [train("08:00", 5), train("12:02"), train("17:00")]
+  study = Study { garage, trains, riders: rush }
+  trial = Trial.play(study, plan, 2, seed, 0)
+  diary = model.play(study, plan, 2, seed, 0)
+  for month in 0..2 { expect_same_month(trial, diary, month) }
 }

@@ -1,0 +1,237 @@
+// A slow, plain version of one run, written from NOTES.md, for tests to compare the program with.
+// It gets its riders from the real Crowd. Keep it from calling any other code of the program's, or
+// one slip would change both.
+import ./bikes { Rack }
+import ./clearing { Rounds }
+import ./layout { Layout }
+import ./riders { Crowd, Rider }
+import ./signs { Signage }
+import ./study { Plan, Study }
+
+pub data Visit { month: Int, seconds: Int, missed_train: Bool, gave_up: Bool, despite_room: Bool }
+pub data Removal { month: Int, owner_came_back: Bool }
+pub type Use = free | in_use | abandoned
+pub data Counted { month: Int, aisle: Int, rack: Rack, use: Use }
+
+// All that happened in a run, with nothing added up.
+pub data Diary {
+  visits: List<Visit> = [],
+  removals: List<Removal> = [],
+  counted: List<Counted> = [],
+}
+
+data Stay { rider: Rider, from: Moment, until: Moment? = none, tagged: Moment? = none }
+data Spot { aisle: Int, rack: Rack, depth_cm: Int, stays: List<Stay> = [] }
+
+fn Spot.stay(self) -> Stay? {
+  stay = try @stays.last()
+  if stay.until is none { stay } else { none }
+}
+
+// A refresh comes before anything else that happens at its moment.
+fn Spot.was_free(self, refresh: Moment) -> Bool {
+  not @stays.any(stay => stay.from < refresh and (stay.until else refresh) >= refresh)
+}
+
+fn Spot.suits(self, rider: Rider) -> Bool {
+  if rider.bike.is_cargo { return @rack == :wide }
+  @rack == :lower or (@rack == :upper and rider.bike.rider_can_lift)
+}
+
+fn Spot.is_open_to(self, rider: Rider) -> Bool { @suits(rider) and @stay() is none }
+fn Spot.end_stay(edit self, now: Moment) { @stays[@stays.size - 1].until = now }
+
+type Doing = in_corridor | nearing_spot(Int) | leaving_aisle | traveling(Int)
+
+data Person {
+  rider: Rider,
+  due: Moment,
+  doing: Doing = :in_corridor,
+  at_meters: Int = 0,
+  ruled_out: List<Int> = [],
+}
+
+data Model {
+  layout: Layout,
+  signage: Signage,
+  spots: List<Spot>,
+  people: List<Person> = [],
+  diary: Diary = Diary {},
+}
+
+// Every rider has to arrive on the day of their train.
+pub fn play(study: Study, plan: Plan, months: Int, seed: Int, run: Int) -> Diary {
+  var crowd = Crowd(study.riders, study.trains, seed, run)
+  var model = Model { layout: study.garage, signage: plan.signage, spots: spots_of(study.garage) }
+  for day in 0..28 * months {
+    noon = Moment.epoch() + 24h * day + 12h
+    for rider in crowd.draw_day(day) { model.people.push(Person { rider, due: rider.arrives }) }
+    model.play_until(noon)
+    is_last_friday = day % 7 == 4 and (day + 7) / 28 > day / 28
+    if is_last_friday { model.count_racks(day / 28) }
+    if plan.rounds is some(rounds) { model.clear(rounds, day, noon) }
+    model.play_until(noon + 12h)
+  }
+
+  model.diary
+}
+
+fn spots_of(layout: Layout) -> List<Spot> {
+  var spots = List<Spot>()
+  for aisle, shape in layout.aisles {
+    for (rack, count) in [
+      (Rack.lower, shape.lower),
+      (Rack.upper, shape.upper),
+      (Rack.wide, shape.wide),
+    ] {
+      for number in 1..=count {
+        spots.push(Spot { aisle, rack, depth_cm: 100 * shape.length_meters * number / count })
+      }
+    }
+  }
+
+  spots.sorted_by(spot => (spot.aisle, spot.depth_cm))
+}
+
+fn walk(cm: Int) -> Duration { 1s * cm.abs() / 125 }
+
+fn Model.play_until(edit self, end: Moment) {
+  while @people.find_min_by(person => person.due) is some(next) and @people[next].due <= end {
+    @act(@people.remove(next))
+  }
+}
+
+fn Model.act(edit self, person: Person) {
+  rider = person.rider
+  match person.doing {
+    :leaving_aisle if person.due >= rider.arrives + rider.patience => @give_up(person)
+    :leaving_aisle | :in_corridor => @choose_aisle(person)
+    :nearing_spot(at) if @spots[at].stay() is none => @park(person, at)
+    :nearing_spot(at) => @go_down(person, @spots[at].aisle, at, @spots[at].depth_cm)
+    :traveling(at) => if @spots[at].stay()?.rider == rider { @spots[at].end_stay(person.due) }
+  }
+}
+
+fn Model.reads_full(self, person: Person, aisle: Int) -> Bool {
+  name = @layout.aisles[aisle].name
+  ms = person.due.ms()
+  refresh = Moment.from_ms(ms - ms % (1000 * @signage.refresh_seconds))
+  signs_here = @signage.positions.filter(sign => sign.at_meters == person.at_meters)
+  person.rider.follows_signs
+    and signs_here.any(sign => (sign.shows else [name]).has(name))
+    and not @spots.any(
+      spot => spot.aisle == aisle and spot.suits(person.rider) and spot.was_free(refresh)
+    )
+}
+
+fn Model.choose_aisle(edit self, take person: Person) {
+  var suitable = @spots.filter_map(spot => if spot.suits(person.rider) { spot.aisle } else { none })
+  suitable.dedup()
+  shown_full = suitable.filter(aisle => @reads_full(person, aisle))
+  person.ruled_out.extend(shown_full)
+  left = suitable.filter(aisle => not person.ruled_out.has(aisle))
+  if left.is_empty() { return @give_up(person) }
+
+  here = person.at_meters
+  usual = person.rider.habit.map(habit => suitable[Int(habit) % suitable.size])
+  chosen = left.sorted_by(aisle => {
+    at = @layout.aisles[aisle].at_meters
+    (usual != aisle, (at - here).abs() + (at - @layout.stairs_at_meters).abs(), (at - here).abs())
+  })[0]
+
+  opening = @layout.aisles[chosen].at_meters
+  if opening == here { return @go_down(person, chosen, 0, 0) }
+  loop {
+    person.at_meters += (opening - here).sign()
+    person.due += walk(100)
+    is_at_sign = @signage.positions.any(sign => sign.at_meters == person.at_meters)
+    if is_at_sign or person.at_meters == opening { break }
+  }
+
+  @people.push(Person { ..person, doing: :in_corridor })
+}
+
+fn Model.go_down(edit self, person: Person, aisle: Int, first_spot: Int, depth_cm: Int) {
+  for at in first_spot..@spots.size {
+    if @spots[at].aisle == aisle and @spots[at].is_open_to(person.rider) {
+      due = person.due + walk(@spots[at].depth_cm - depth_cm)
+      return @people.push(Person { ..person, due, doing: :nearing_spot(at) })
+    }
+  }
+
+  length_cm = 100 * @layout.aisles[aisle].length_meters
+  due = person.due + walk(length_cm - depth_cm) + walk(length_cm)
+  @people.push(Person {
+    ..person,
+    due,
+    doing: :leaving_aisle,
+    ruled_out: person.ruled_out + [aisle],
+  })
+}
+
+fn Model.park(edit self, person: Person, at: Int) {
+  @spots[at].stays.push(Stay { rider: person.rider, from: person.due })
+  parking = match @spots[at].rack {
+    :lower => 20s
+    :upper => 40s
+    :wide => 30s
+  }
+
+  on_platform = person.due + parking + walk(@spots[at].depth_cm) + @to_platform(person.at_meters)
+  @note_visit(person, on_platform, gave_up: false)
+  if person.rider.returns is some(returns) {
+    @people.push(Person { ..person, due: max(returns, on_platform), doing: :traveling(at) })
+  }
+}
+
+fn Model.give_up(edit self, person: Person) {
+  back_inside = person.due + walk(100 * person.at_meters) + 1s * @layout.street_seconds
+  @note_visit(person, back_inside + @to_platform(0), gave_up: true)
+}
+
+fn Model.to_platform(self, from_meters: Int) -> Duration {
+  walk(100 * (from_meters - @layout.stairs_at_meters)) + 1s * @layout.platform_seconds
+}
+
+fn Model.note_visit(edit self, person: Person, on_platform: Moment, gave_up: Bool) {
+  rider = person.rider
+  @diary.visits.push(Visit {
+    month: (rider.train_leaves - Moment.epoch()) / 24h / 28,
+    seconds: ((person.due - rider.arrives).ms() + 500) / 1000,
+    missed_train: on_platform > rider.train_leaves,
+    gave_up,
+    despite_room: gave_up and @spots.any(spot => spot.is_open_to(rider)),
+  })
+}
+
+fn Model.count_racks(edit self, month: Int) {
+  for spot in @spots {
+    use: Use = match spot.stay() {
+      none => :free
+      some(stay) => if stay.rider.returns is none { :abandoned } else { :in_use }
+    }
+
+    @diary.counted.push(Counted { month, aisle: spot.aisle, rack: spot.rack, use })
+  }
+}
+
+fn Model.clear(edit self, rounds: Rounds, day: Int, noon: Moment) {
+  for edit spot in @spots {
+    if spot.stay() is none { continue }
+    edit stay = spot.stays[spot.stays.size - 1]
+    is_idle = stay.from + 24h * rounds.tag_after_days <= noon
+    if day % rounds.every_days == 0 and is_idle and stay.tagged is none { stay.tagged = noon }
+    if stay.tagged is some(tagged) and tagged + 24h * rounds.notice_days <= noon {
+      stay.until = noon
+      @diary.removals.push(Removal {
+        month: day / 28,
+        owner_came_back: stay.rider.returns is not none,
+      })
+    }
+  }
+}
+
+// The time within which this share of the searches were over.
+pub fn percentile(visits: [Visit], percent: Int) -> Int? {
+  visits.map(visit => visit.seconds).sorted().get((visits.size * percent).ceil_div(100) - 1)
+}
