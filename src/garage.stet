@@ -18,12 +18,16 @@ pub type Aisle {
   claim @free.wide == count_free(@spaces, :wide)
   claim every space in @spaces { is_safely_used(space) }
 
+// How the aisles were left when the clock moved on from a moment.
+pub data Snapshot { taken: Moment, aisles: List<Aisle> }
+
 pub type Garage {
   pub readonly aisles: List<Aisle>,
   pub readonly now: Moment,
   pub readonly arrivals: Int = 0,
   pub readonly departures: Int = 0,
   pub readonly removals: Int = 0,
+  pub readonly past: ProofOnly<List<Snapshot>>,
 }
   claim @aisles.sum(aisle => count_bikes(aisle.spaces)) == @arrivals - @departures - @removals
 
@@ -39,6 +43,26 @@ pub type Garage {
       is_tag_honest(parked_at(old self, place), parked_at(self, place), @now)
     }
   }
+
+  claim @past.last() is some(latest) and latest.taken <= @now
+
+  // The past is never rewritten, and the time that passes is added to it with the racks as they
+  // stood.
+  claim every pub method {
+    every moment: Moment {
+      if moment <= @now {
+        aisles_at(@past, moment)
+          == if moment <= old @now { aisles_at(old @past, moment) } else { old @aisles }
+      }
+    }
+  }
+
+// The aisles as they were when the clock reached this moment, before anything happened at it.
+pub spec fn aisles_at(past: [Snapshot], moment: Moment) -> [Aisle] {
+  latest = past.last() else return []
+  if latest.taken < moment or past.size == 1 { return latest.aisles }
+  aisles_at(past[..past.size - 1], moment)
+}
 
 spec fn keeps_notice(before: Parked?, after: Parked?, now: Moment) -> Bool {
   parked = before else return true
@@ -107,12 +131,16 @@ fn Aisle.put(edit self, index: Int, parked: Parked?) {
 }
 
 pub fn Garage.new(aisles: [AisleLayout], now: Moment) -> Garage {
-  Garage { aisles: aisles.map(layout => Aisle(layout)), now }
+  claim every moment: Moment { aisles_at(result.past, moment) == result.aisles }
+
+  empty = aisles.map(layout => Aisle(layout))
+  Garage { aisles: empty, now, past: proof_only([Snapshot { taken: now, aisles: empty }]) }
 }
 
 pub fn Garage.advance_to(edit self, now: Moment) {
   require now >= @now
 
+  @past = proof_only(@past + [Snapshot { taken: @now, aisles: @aisles }])
   @now = now
 }
 

@@ -35,6 +35,8 @@ pub fn Search.new(rider: Rider, layout: Layout) -> Search {
 
 // Call this when the rider enters the garage, and again at the end of each walk.
 pub fn Search.step(edit self, edit garage: Garage, layout: Layout, signs: Signs) -> Step {
+  proved require signs.show_last_refresh(garage)
+
   match @destination {
     :space(place) if garage.park(place, @rider.bike) => :ends(:parked(place))
     :space(place) => @walk_aisle(garage, layout, place, garage.space(place).depth_cm)

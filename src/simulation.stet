@@ -26,6 +26,8 @@ pub type Simulation {
   events: Heap<Event> = Heap(),
   events_scheduled: Int = 0,
 }
+  // A sign is stale but never wrong.
+  claim @signs.show_last_refresh(@garage)
 
 pub fn Simulation.new(layout: Layout, signage: Signage, start: Moment, months: Size) -> Simulation {
   garage = Garage(layout.aisles, start)
