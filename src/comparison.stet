@@ -24,6 +24,9 @@ fn Score.new(study: Study, plan: Plan, series: Series) -> Score {
 // The plan with the fewest missed trains is first. A tie goes to the one that costs the fewest
 // owners their bikes, and then to the earlier one.
 pub fn rank_plans(study: Study, series: Series) -> List<Score> {
+  // Only the plan differs from one score to the next, so every plan meets the same riders.
+  claim before Series.play(played, studied, _) { played == series and identical(studied, study) }
+
   scores = study.plans().map(plan => Score(study, plan, series))
   scores.sorted_by(score => (score.total.missed_trains, score.total.owners_came_back))
 }

@@ -23,8 +23,9 @@ Options is cli.Cli {
   study as "STUDY", signs as "--signs NAME", rounds as "--rounds NAME"
 }
 
-fn make_report(options: Options) -> Text {
-  study = Study.parse(io.read(options.study.path()))
+// With no clock or other port to draw on, the same file and options always give the same report.
+fn make_report(source: [u8], options: Options) -> Text uses nothing {
+  study = Study.parse(source)
   series = Series { months: options.months, runs: options.runs, seed: options.seed }
   if options.signs is none and options.rounds is none {
     return report.ranking(study, series, comparison.rank_plans(study, series))
@@ -36,7 +37,7 @@ fn make_report(options: Options) -> Text {
 
 fn main() -> u8 {
   options = cli.read<Options>("garage") catch e { return cli.report(e) }
-  text = make_report(options) catch e {
+  text = make_report(io.read(options.study.path()), options) catch e {
     return match e {
       Mistake(mistake) => io.report(2, "garage: {system.unquoted_line(mistake.message)}")
       io.Error(reason) => io.report(2, "garage: {reason}")

@@ -74,6 +74,26 @@ pub fn Crowd.draw_day(edit self, day: Int) -> List<Rider> {
   riders
 }
 
+// Everyone who comes if this crowd's first days are drawn once each, and in order.
+pub spec fn Crowd.riders_within(self, days: Int) -> [Rider] {
+  if days <= 0 { return [] }
+  (_, riders) = @after(days - 1).with_day_drawn(days - 1) else return []
+  @riders_within(days - 1) + riders
+}
+
+pub spec fn Crowd.after(self, days: Int) -> Crowd {
+  if days <= 0 { return self }
+  (crowd, _) = @after(days - 1).with_day_drawn(days - 1) else return self
+  crowd
+}
+
+// This is for claims, which can't edit a crowd. To them it's none if the draw doesn't return.
+fn Crowd.with_day_drawn(self, day: Int) -> (Crowd, List<Rider>)? {
+  var crowd = copy self
+  riders = crowd.draw_day(day)
+  (crowd, riders)
+}
+
 fn Crowd.draw_rider(edit self, kind: Kind, day: Int) -> Rider {
   train = @rng.weighted(@weights) else panic("a timetable has a train of positive weight")
   train_leaves = start_of_day(day) + 1ms * @trains[train].leaves.ms_since_midnight()

@@ -20,6 +20,7 @@ fn is_earlier(a: Event, b: Event) -> Bool { (a.at, a.number) < (b.at, b.number) 
 pub type Simulation {
   pub readonly garage: Garage,
   pub readonly months: List<Tally>,
+  pub readonly riders: ProofOnly<List<Rider>> = proof_only([]),  // all who have been added
   layout: Layout,
   signs: Signs,
   abandoned: Set<BikeId> = Set(),  // those that are still in the garage
@@ -29,6 +30,8 @@ pub type Simulation {
   // A sign is stale but never wrong.
   claim @signs.show_last_refresh(@garage)
 
+  claim every method except [add_rider] { @riders == old @riders }
+
 pub fn Simulation.new(layout: Layout, signage: Signage, start: Moment, months: Size) -> Simulation {
   garage = Garage(layout.aisles, start)
   signs = Signs(signage, layout, garage)
@@ -37,6 +40,9 @@ pub fn Simulation.new(layout: Layout, signage: Signage, start: Moment, months: S
 
 // The rider's arrival mustn't be in the past.
 pub fn Simulation.add_rider(edit self, rider: Rider) {
+  claim @riders == old @riders + [rider]
+
+  @riders = proof_only(@riders + [rider])
   @schedule(rider.arrives, :step(Box.of(Search(rider, @layout))))
 }
 

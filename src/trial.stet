@@ -2,7 +2,7 @@
 import parallel
 import ./calendar { days_per_month, start_of_day }
 import ./layout { PositiveAmount }
-import ./riders { Crowd }
+import ./riders { Crowd, Rider }
 import ./simulation { Census, Simulation }
 import ./study { Plan, Study }
 import ./tally { Tally }
@@ -13,27 +13,46 @@ pub type Months = Int where 1 <= it <= 100_000
 // How much to play. Each run has its own riders, who are the same under every plan.
 pub data Series { months: Months, runs: PositiveAmount, seed: Int }
 
-pub data Trial { months: List<Tally>, censuses: List<Census> }
+pub data Trial { months: List<Tally>, censuses: List<Census>, riders: ProofOnly<List<Rider>> }
 
 // Each month's racks are counted on its last Friday, when commuters and weekend parkers overlap.
 const census_day = 25
 
+// Who comes in a run. No plan has a say in it.
+spec fn riders_of(study: Study, months: Months, seed: Int, run: Int) -> [Rider] {
+  Crowd(study.riders, study.trains, seed, run).riders_within(months * days_per_month)
+}
+
 pub fn Series.play(self, study: Study, plan: Plan) -> List<Trial> {
+  claim result.size == @runs
+  claim every run, trial in result { trial.riders == riders_of(study, @months, @seed, run) }
+
   parallel.filled_by(@runs, run => Trial.play(study, plan, @months, @seed, run))
 }
 
 fn Trial.play(study: Study, plan: Plan, months: Months, seed: Int, run: Int) -> Trial {
+  claim result.riders == riders_of(study, months, seed, run)
+
   days = months * days_per_month
 
   // Riders for a train just after midnight arrive the day before, so they're drawn this far ahead.
   lead = 1s * study.riders.early_seconds.max
   var crowd = Crowd(study.riders, study.trains, seed, run)
+  spec fresh = crowd
   var days_drawn = 0
   var censuses = List<Census>()
   var simulation = Simulation(study.garage, plan.signage, start_of_day(0) - lead, months)
   for day in 0..days {
+    invariant day <= days_drawn <= days
+    invariant identical(crowd, fresh.after(days_drawn))
+    invariant simulation.riders == fresh.riders_within(days_drawn)
+
     midnight = start_of_day(day + 1)
     while days_drawn < days and start_of_day(days_drawn) - lead < midnight {
+      invariant day <= days_drawn <= days
+      invariant identical(crowd, fresh.after(days_drawn))
+      invariant simulation.riders == fresh.riders_within(days_drawn)
+
       for rider in crowd.draw_day(days_drawn) { simulation.add_rider(rider) }
       days_drawn += 1
     }
@@ -45,5 +64,5 @@ fn Trial.play(study: Study, plan: Plan, months: Months, seed: Int, run: Int) -> 
   }
 
   simulation.finish()
-  Trial { months: simulation.months, censuses }
+  Trial { months: simulation.months, censuses, riders: simulation.riders }
 }
