@@ -21,11 +21,22 @@ fn Score.new(study: Study, plan: Plan, series: Series) -> Score {
   }
 }
 
-// The plan with the fewest missed trains is first. A tie goes to the one that costs the fewest
-// owners their bikes, and then to the earlier one.
+// Fewer missed trains are better. A tie goes to the plan that costs fewer owners their bikes.
+spec fn is_better(a: Tally, b: Tally) -> Bool {
+  a.missed_trains < b.missed_trains
+    or (a.missed_trains == b.missed_trains and a.owners_came_back < b.owners_came_back)
+}
+
+// Plans that are as good as each other stay in the study's order.
 pub fn rank_plans(study: Study, series: Series) -> List<Score> {
   // Only the plan differs from one score to the next, so every plan meets the same riders.
   claim before Series.play(played, studied, _) { played == series and identical(studied, study) }
+
+  // Each plan is listed once, and none is below a worse one.
+  claim is_permutation(result.map(score => score.plan), study.plans())
+  claim every below in 0..result.size {
+    every above in 0..below { not is_better(result[below].total, result[above].total) }
+  }
 
   scores = study.plans().map(plan => Score(study, plan, series))
   scores.sorted_by(score => (score.total.missed_trains, score.total.owners_came_back))
