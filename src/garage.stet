@@ -31,7 +31,9 @@ pub type Garage {
 }
   claim @aisles.sum(aisle => count_bikes(aisle.spaces)) == @arrivals - @departures - @removals
 
-  // Unless its owner collects it, a bike stays where it is until its notice has run out.
+  // Unless its owner collects it, a bike stays where it is until its notice has run out. Only the
+  // simulation knows when an owner is back, so the claim about that is on
+  // `Simulation.run_next_event`.
   claim every pub method except [collect] {
     every place: Place {
       keeps_notice(parked_at(old self, place), parked_at(self, place), @now)
@@ -69,10 +71,12 @@ spec fn keeps_notice(before: Parked?, after: Parked?, now: Moment) -> Bool {
   after?.bike == parked.bike or (parked.tag is some(tag) and now - tag.attached >= tag.notice)
 }
 
-// A tag is never backdated, or swapped for one with a shorter notice.
+// A tag is never backdated, taken off its bike, or swapped for one with a shorter notice.
 spec fn is_tag_honest(before: Parked?, after: Parked?, now: Moment) -> Bool {
-  tag = after?.tag else return true
-  if before?.tag is some(earlier) { tag == earlier } else { tag.attached == now }
+  parked = after else return true
+  if before?.tag is some(earlier) { return parked.tag == earlier }
+  tag = parked.tag else return true
+  tag.attached == now
 }
 
 spec fn count_free(spaces: [Space], rack: Rack) -> Int {

@@ -2,9 +2,12 @@
 import cli
 import io
 import system
+import ./clearing
 import ./comparison
+import ./garage { Garage }
 import ./layout { PositiveAmount }
 import ./report
+import ./simulation { Simulation }
 import ./study { Mistake, Study, without }
 import ./trial { Months, Series }
 
@@ -22,6 +25,11 @@ data Options {
 Options is cli.Cli {
   study as "STUDY", signs as "--signs NAME", rounds as "--rounds NAME"
 }
+
+// Nothing goes round the functions whose claims say when a bike may be collected, and how it's
+// tagged.
+claim never uses Garage.collect except [Simulation.run_next_event]
+claim never uses Garage.tag except [clearing.tag_idle_bikes]
 
 // With no clock or other port to draw on, the same file and options always give the same report.
 fn make_report(source: [u8], options: Options) -> Text uses nothing {

@@ -31,6 +31,21 @@ pub type Simulation {
   claim @signs.show_last_refresh(@garage)
 
   claim every method except [add_rider] { @riders == old @riders }
+  claim every event in @events.items() { is_called_for(event, @riders) }
+
+// Only a rider who was added searches, and a collection is never due before its owner is back.
+spec fn is_called_for(event: Event, riders: [Rider]) -> Bool {
+  match event.action {
+    :step(search) => riders.has(search.rider)
+    :collect(_, id) => is_owner_back(riders, id, event.at)
+  }
+}
+
+spec fn is_owner_back(riders: [Rider], id: BikeId, now: Moment) -> Bool {
+  any rider in riders {
+    rider.bike.id == id and rider.returns is some(back) and back <= now
+  }
+}
 
 pub fn Simulation.new(layout: Layout, signage: Signage, start: Moment, months: Size) -> Simulation {
   garage = Garage(layout.aisles, start)
@@ -47,6 +62,8 @@ pub fn Simulation.add_rider(edit self, rider: Rider) {
 }
 
 fn Simulation.schedule(edit self, at: Moment, take action: Action) {
+  proved require is_called_for(Event { at, number: @events_scheduled, action }, @riders)
+
   @events.push(Event { at, number: @events_scheduled, action }, is_earlier)
   @events_scheduled += 1
 }
@@ -67,6 +84,9 @@ fn Simulation.advance_to(edit self, now: Moment) {
 }
 
 fn Simulation.run_next_event(edit self) {
+  // A bike is only collected once its own rider is back, so an abandoned one never is.
+  claim before Garage.collect(garage, _, id) { is_owner_back(old @riders, id, garage.now) }
+
   event = @events.pop(is_earlier) else panic("the caller saw an event")
   @advance_to(event.at)
   match take event.action {
@@ -76,6 +96,8 @@ fn Simulation.run_next_event(edit self) {
 }
 
 fn Simulation.step(edit self, take search: Box<Search>) {
+  proved require @riders.has(search.rider)
+
   match search.step(edit @garage, @layout, @signs) {
     :walks(time) => @schedule(@garage.now + time, :step(search))
     :ends(ending) => @end_search(search, ending)
@@ -83,6 +105,8 @@ fn Simulation.step(edit self, take search: Box<Search>) {
 }
 
 fn Simulation.end_search(edit self, search: Search, ending: Ending) {
+  proved require @riders.has(search.rider)
+
   rider = search.rider
   on_platform = @garage.now + search.time_to_train(ending, @garage, @layout)
   parking: Parking = match ending {
