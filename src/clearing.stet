@@ -1,5 +1,5 @@
 // The staff's rounds. They see how long a bike has stood, but not whether its owner will be back.
-import ./bikes { Bike }
+import ./bikes { Bike, BikeId }
 import ./calendar { one_day }
 import ./garage { Garage, Place }
 import ./layout { Amount, PositiveAmount }
@@ -16,6 +16,7 @@ pub fn Rounds.is_due(self, day: Int) -> Bool { day % @every_days == 0 }
 pub fn tag_idle_bikes(edit garage: Garage, rounds: Rounds) {
   // Each tag gives all the notice that the manager asked for.
   claim before Garage.tag(_, _, notice) { notice == 24h * rounds.notice_days }
+  claim every id: BikeId { garage.holds(id) == (old garage).holds(id) }
 
   for place in garage.places() {
     parked = garage.space(place).parked else continue
@@ -26,5 +27,9 @@ pub fn tag_idle_bikes(edit garage: Garage, rounds: Rounds) {
 }
 
 pub fn remove_overdue_bikes(edit garage: Garage) -> List<Bike> {
+  claim every id: BikeId {
+    if garage.holds(id) { (old garage).holds(id) }
+  }
+
   garage.places().filter_map(place => garage.remove_if_overdue(place))
 }

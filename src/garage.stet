@@ -31,6 +31,13 @@ pub type Garage {
 }
   claim @aisles.sum(aisle => count_bikes(aisle.spaces)) == @arrivals - @departures - @removals
 
+  // A bike stands in one space at most.
+  claim every place: Place {
+    every other: Place {
+      if id_at(self, place) is some(id) and id_at(self, other) == id { other == place }
+    }
+  }
+
   // Unless its owner collects it, a bike stays where it is until its notice has run out. Only the
   // simulation knows when an owner is back, so the claim about that is on
   // `Simulation.run_next_event`.
@@ -164,8 +171,15 @@ spec fn parked_at(garage: Garage, place: Place) -> Parked? {
   (try aisle.spaces.get(place.space)).parked
 }
 
+spec fn id_at(garage: Garage, place: Place) -> BikeId? { parked_at(garage, place)?.bike.id }
+
+pub spec fn Garage.holds(self, id: BikeId) -> Bool {
+  any place: Place { id_at(self, place) == id }
+}
+
 // Returns false if the space is taken or doesn't suit the bike.
 pub fn Garage.park(edit self, place: Place, bike: Bike) -> Bool {
+  proved require not @holds(bike.id)
   claim result == (parked_at(old self, place) is none and bike.can_use(@space(place).rack))
   claim @arrivals == old @arrivals + if result { 1 } else { 0 }
   claim if result { parked_at(self, place) == Parked { bike, since: @now } }

@@ -57,7 +57,13 @@ fn Range.draw(self, edit rng: Rng) -> Int {
   @min + rng.between(0, width / 2) + rng.between(0, width.ceil_div(2))
 }
 
-pub type Crowd { mix: Mix, trains: Timetable, weights: List<F64>, rng: Rng, next_id: Int = 0 }
+pub type Crowd {
+  mix: Mix,
+  trains: Timetable,
+  weights: List<F64>,
+  rng: Rng,
+  pub readonly last_id: Int = 0,
+}
 
 pub fn Crowd.new(mix: Mix, trains: Timetable, seed: Int, run: Int) -> Crowd {
   weights = trains.map(train => F64(train.weight))
@@ -66,6 +72,10 @@ pub fn Crowd.new(mix: Mix, trains: Timetable, seed: Int, run: Int) -> Crowd {
 
 // The riders for this day's trains, in no particular order.
 pub fn Crowd.draw_day(edit self, day: Int) -> List<Rider> {
+  // Their bikes are numbered on from the day before.
+  claim every index, rider in result { Int(rider.bike.id) == old @last_id + index + 1 }
+  claim @last_id == old @last_id + result.size
+
   var riders = List<Rider>()
   for kind in Kind.all {
     for _ in 0..@mix.count(kind, weekday_of(day)) { riders.push(@draw_rider(kind, day)) }
@@ -98,9 +108,9 @@ fn Crowd.draw_rider(edit self, kind: Kind, day: Int) -> Rider {
   train = @rng.weighted(@weights) else panic("a timetable has a train of positive weight")
   train_leaves = start_of_day(day) + 1ms * @trains[train].leaves.ms_since_midnight()
   rider_can_lift = not @happens(@mix.cannot_lift_percent)
-  @next_id += 1
+  @last_id += 1
   Rider {
-    bike: Bike { id: BikeId(@next_id), is_cargo: kind == :cargo, rider_can_lift },
+    bike: Bike { id: BikeId(@last_id), is_cargo: kind == :cargo, rider_can_lift },
     arrives: train_leaves - 1s * @mix.early_seconds.draw(edit @rng),
     train_leaves,
     patience: 1s * @mix.patience_seconds.draw(edit @rng),

@@ -4,6 +4,7 @@ import ./garage { Garage, Place }
 import ./layout { Layout, corridor_time, walk_time }
 import ./riders { Rider }
 import ./signs { Signs }
+import ./bikes { BikeId }
 
 type Destination = corridor | space(Place) | out_of_full_aisle
 
@@ -36,6 +37,11 @@ pub fn Search.new(rider: Rider, layout: Layout) -> Search {
 // Call this when the rider enters the garage, and again at the end of each walk.
 pub fn Search.step(edit self, edit garage: Garage, layout: Layout, signs: Signs) -> Step {
   proved require signs.show_last_refresh(garage)
+  proved require not garage.holds(@rider.bike.id)
+  claim every id: BikeId {
+    garage.holds(id)
+      == ((old garage).holds(id) or (id == @rider.bike.id and result is :ends(:parked(_))))
+  }
 
   match @destination {
     :space(place) if garage.park(place, @rider.bike) => :ends(:parked(place))

@@ -10,7 +10,7 @@ const wide_bay = Place { aisle: 2, space: 1 }
 
 fn garage_with(taken: [Place]) -> Garage {
   var garage = Garage(three_aisles.aisles, start_of_day(0))
-  for place in taken { expect garage.park(place, Bike { id: BikeId(0) }) }
+  for index, place in taken { expect garage.park(place, Bike { id: BikeId(100 + index) }) }
   garage
 }
 

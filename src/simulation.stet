@@ -33,6 +33,18 @@ pub type Simulation {
   claim every method except [add_rider] { @riders == old @riders }
   claim every event in @events.items() { is_called_for(event, @riders) }
 
+  // Each bike has one rider, who isn't searching twice at once, or after it has been parked.
+  claim every id: BikeId { @riders.count(rider => rider.bike.id == id) <= 1 }
+  claim every id: BikeId {
+    times_present(@events.items(), @garage, id) <= @riders.count(rider => rider.bike.id == id)
+  }
+
+// How many times over this bike is in a rack, or on its way to one.
+spec fn times_present(events: [Event], garage: Garage, id: BikeId) -> Int {
+  searches = events.count(event => event.action is :step(search) and search.rider.bike.id == id)
+  searches + if garage.holds(id) { 1 } else { 0 }
+}
+
 // Only a rider who was added searches, and a collection is never due before its owner is back.
 spec fn is_called_for(event: Event, riders: [Rider]) -> Bool {
   match event.action {
@@ -55,6 +67,7 @@ pub fn Simulation.new(layout: Layout, signage: Signage, start: Moment, months: S
 
 // The rider's arrival mustn't be in the past.
 pub fn Simulation.add_rider(edit self, rider: Rider) {
+  proved require every other in @riders { other.bike.id != rider.bike.id }
   claim @riders == old @riders + [rider]
 
   @riders = proof_only(@riders + [rider])
@@ -63,6 +76,9 @@ pub fn Simulation.add_rider(edit self, rider: Rider) {
 
 fn Simulation.schedule(edit self, at: Moment, take action: Action) {
   proved require is_called_for(Event { at, number: @events_scheduled, action }, @riders)
+  proved require if action is :step(search) {
+    times_present(@events.items(), @garage, search.rider.bike.id) == 0
+  }
 
   @events.push(Event { at, number: @events_scheduled, action }, is_earlier)
   @events_scheduled += 1
@@ -97,6 +113,7 @@ fn Simulation.run_next_event(edit self) {
 
 fn Simulation.step(edit self, take search: Box<Search>) {
   proved require @riders.has(search.rider)
+  proved require times_present(@events.items(), @garage, search.rider.bike.id) == 0
 
   match search.step(edit @garage, @layout, @signs) {
     :walks(time) => @schedule(@garage.now + time, :step(search))

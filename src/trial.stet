@@ -46,14 +46,23 @@ fn Trial.play(study: Study, plan: Plan, months: Months, seed: Int, run: Int) -> 
     invariant day <= days_drawn <= days
     invariant identical(crowd, fresh.after(days_drawn))
     invariant simulation.riders == fresh.riders_within(days_drawn)
+    invariant every rider in simulation.riders { Int(rider.bike.id) <= crowd.last_id }
 
     midnight = start_of_day(day + 1)
     while days_drawn < days and start_of_day(days_drawn) - lead < midnight {
       invariant day <= days_drawn <= days
       invariant identical(crowd, fresh.after(days_drawn))
       invariant simulation.riders == fresh.riders_within(days_drawn)
+      invariant every rider in simulation.riders { Int(rider.bike.id) <= crowd.last_id }
 
-      for rider in crowd.draw_day(days_drawn) { simulation.add_rider(rider) }
+      spec earlier = simulation.riders
+      riders = crowd.draw_day(days_drawn)
+      for index, rider in riders {
+        invariant simulation.riders == earlier + riders[..index]
+
+        simulation.add_rider(rider)
+      }
+
       days_drawn += 1
     }
 
