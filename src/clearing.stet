@@ -27,6 +27,7 @@ pub fn tag_idle_bikes(edit garage: Garage, rounds: Rounds) {
 }
 
 pub fn remove_overdue_bikes(edit garage: Garage) -> List<Bike> {
+  claim garage.removals == (old garage).removals + result.size
   claim every id: BikeId {
     if garage.holds(id) { (old garage).holds(id) }
   }

@@ -39,6 +39,17 @@ pub type Simulation {
     times_present(@events.items(), @garage, id) <= @riders.count(rider => rider.bike.id == id)
   }
 
+  // The tallies that the reports print agree with the garage's own counts.
+  claim @months.sum(month => month.riders - month.gave_up) == @garage.arrivals
+  claim @months.sum(month => month.removals) == @garage.removals
+  claim every pub method { @riders_lost() == (old self).riders_lost() }
+
+// Those who were added, but are neither searching nor in a tally.
+pub spec fn Simulation.riders_lost(self) -> Int {
+  searching = @events.items().count(event => event.action is :step(_))
+  @riders.size - searching - @months.sum(month => month.riders)
+}
+
 // How many times over this bike is in a rack, or on its way to one.
 spec fn times_present(events: [Event], garage: Garage, id: BikeId) -> Int {
   searches = events.count(event => event.action is :step(search) and search.rider.bike.id == id)
@@ -91,6 +102,8 @@ pub fn Simulation.run_until(edit self, end: Moment) {
 
 // Lets every search end, and every owner who's ever coming back do so.
 pub fn Simulation.finish(edit self) {
+  claim @months.sum(month => month.riders) == @riders.size - @riders_lost()
+
   while not @events.is_empty() { @run_next_event() }
 }
 
@@ -102,6 +115,7 @@ fn Simulation.advance_to(edit self, now: Moment) {
 fn Simulation.run_next_event(edit self) {
   // A bike is only collected once its own rider is back, so an abandoned one never is.
   claim before Garage.collect(garage, _, id) { is_owner_back(old @riders, id, garage.now) }
+  claim @riders_lost() == (old self).riders_lost()
 
   event = @events.pop(is_earlier) else panic("the caller saw an event")
   @advance_to(event.at)
@@ -115,31 +129,38 @@ fn Simulation.step(edit self, take search: Box<Search>) {
   proved require @riders.has(search.rider)
   proved require times_present(@events.items(), @garage, search.rider.bike.id) == 0
 
+  // The search was taken from the queue. It goes back there, or into a tally.
+  claim @riders_lost() == (old self).riders_lost() - 1
+
   match search.step(edit @garage, @layout, @signs) {
     :walks(time) => @schedule(@garage.now + time, :step(search))
-    :ends(ending) => @end_search(search, ending)
+    :ends(ending) => {
+      rider = search.rider
+      on_platform = @garage.now + search.time_to_train(ending, @garage, @layout)
+      @months[month_of(rider.train_leaves)].record(visit_of(rider, ending, on_platform, @garage))
+      if ending is :parked(place) { @leave_bike(rider, place, on_platform) }
+    }
   }
 }
 
-fn Simulation.end_search(edit self, search: Search, ending: Ending) {
-  proved require @riders.has(search.rider)
-
-  rider = search.rider
-  on_platform = @garage.now + search.time_to_train(ending, @garage, @layout)
+fn visit_of(rider: Rider, ending: Ending, on_platform: Moment, garage: Garage) -> Visit {
   parking: Parking = match ending {
     :parked(_) => :rack
-    :gave_up if @garage.aisles.any(aisle => aisle.free.has_space_for(rider.bike)) =>
+    :gave_up if garage.aisles.any(aisle => aisle.free.has_space_for(rider.bike)) =>
       :street_needlessly
     :gave_up => :street
   }
 
-  @months[month_of(rider.train_leaves)].record(Visit {
-    search_time: @garage.now - rider.arrives,
+  Visit {
+    search_time: garage.now - rider.arrives,
     parking,
     missed_train: on_platform > rider.train_leaves,
-  })
+  }
+}
 
-  :parked(place) = ending else return
+fn Simulation.leave_bike(edit self, rider: Rider, place: Place, on_platform: Moment) {
+  proved require @riders.has(rider)
+
   if rider.returns is some(returns) {
     // However late they were, nobody is back before they've reached the platform.
     @schedule(max(returns, on_platform), :collect(place, rider.bike.id))
@@ -162,6 +183,10 @@ pub data AisleUse { in_use: Int, abandoned: Int, free: RackCounts }
 pub data Census { aisles: List<AisleUse> }
 
 pub fn Simulation.census(self) -> Census {
+  // The bikes that are counted are those that were parked, and not yet collected or removed.
+  claim result.aisles.sum(aisle => aisle.in_use + aisle.abandoned)
+    == @months.sum(month => month.riders - month.gave_up - month.removals) - @garage.departures
+
   aisles = @garage.aisles.map(aisle => {
     ids = aisle.spaces.filter_map(space => space.parked?.bike.id)
     abandoned = ids.count(id => @abandoned.has(id))

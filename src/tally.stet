@@ -31,6 +31,13 @@ pub fn Tally.record_removal(edit self, owner_comes_back: Bool) {
 }
 
 pub fn Tally.total(tallies: [Tally]) -> Tally {
+  claim result.riders == tallies.sum(tally => tally.riders)
+  claim result.missed_trains == tallies.sum(tally => tally.missed_trains)
+  claim result.gave_up == tallies.sum(tally => tally.gave_up)
+  claim result.gave_up_needlessly == tallies.sum(tally => tally.gave_up_needlessly)
+  claim result.removals == tallies.sum(tally => tally.removals)
+  claim result.owners_came_back == tallies.sum(tally => tally.owners_came_back)
+
   var total = Tally()
   for tally in tallies {
     total.riders += tally.riders

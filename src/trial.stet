@@ -32,6 +32,7 @@ pub fn Series.play(self, study: Study, plan: Plan) -> List<Trial> {
 
 fn Trial.play(study: Study, plan: Plan, months: Months, seed: Int, run: Int) -> Trial {
   claim result.riders == riders_of(study, months, seed, run)
+  claim result.months.sum(month => month.riders) == result.riders.size
 
   days = months * days_per_month
 
@@ -46,6 +47,7 @@ fn Trial.play(study: Study, plan: Plan, months: Months, seed: Int, run: Int) -> 
     invariant day <= days_drawn <= days
     invariant identical(crowd, fresh.after(days_drawn))
     invariant simulation.riders == fresh.riders_within(days_drawn)
+    invariant simulation.riders_lost() == 0
     invariant every rider in simulation.riders { Int(rider.bike.id) <= crowd.last_id }
 
     midnight = start_of_day(day + 1)
@@ -53,6 +55,7 @@ fn Trial.play(study: Study, plan: Plan, months: Months, seed: Int, run: Int) -> 
       invariant day <= days_drawn <= days
       invariant identical(crowd, fresh.after(days_drawn))
       invariant simulation.riders == fresh.riders_within(days_drawn)
+      invariant simulation.riders_lost() == 0
       invariant every rider in simulation.riders { Int(rider.bike.id) <= crowd.last_id }
 
       spec earlier = simulation.riders
