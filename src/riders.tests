@@ -52,3 +52,47 @@ test "another seed or run brings other riders" {
   expect draw(mix, 0, seed: 1) != draw(mix, 0, seed: 2)
   expect draw(mix, 0, run: 0) != draw(mix, 0, run: 1)
 }
+
+test "each day is drawn afresh, and depends on the seed and the run" {
+  var days = List<List<Duration>>()
+  for (seed, run) in [(1, 0), (1, 1), (2, 0)] {
+    var crowd = Crowd(Mix { commuters_per_weekday: 10 }, [train("08:00")], seed, run)
+    for day in 0..5 { days.push(crowd.draw_day(day).map(rider => rider.patience)) }
+  }
+
+  for day in days { expect days.count(other => other == day) == 1 }
+}
+
+test "a range's middle is twice as likely as its ends" {
+  range = Range { min: 10, max: 12 }
+  mix = Mix { commuters_per_weekday: 4000, early_seconds: range, patience_seconds: range }
+  riders = draw(mix, 0)
+  for (time, expected) in [(10s, 1000), (11s, 2000), (12s, 1000)] {
+    expect (riders.count(rider => rider.patience == time) - expected).abs() < 150
+    expect (riders.count(rider => rider.train_leaves - rider.arrives == time) - expected).abs()
+      < 150
+  }
+}
+
+test "commuters and cargo bikes are away for anything from 7 to 11 hours" {
+  mix = each(
+    Mix { ..regulars, commuters_per_weekday: 4000 },
+    Mix { ..regulars, cargo_bikes_per_weekday: 4000 },
+  )
+  absences = draw(mix, 0).filter_map(rider => try rider.returns - rider.train_leaves)
+  expect absences.size == 4000 and absences.min() == 7h and absences.max() == 11h
+}
+
+test "every kind of rider may take a long trip, or never return" {
+  mix = Mix {
+    ..regulars,
+    commuters_per_weekday: 1,
+    weekend_parkers_per_week: 1,
+    cargo_bikes_per_weekday: 1,
+  }
+
+  travelers = draw(Mix { ..mix, long_trip_percent: 100.0 }, 4)
+  expect travelers.count(rider => rider.returns is some(back) and back > start_of_day(4 + 7)) == 3
+  expect draw(Mix { ..mix, never_return_percent: 100.0 }, 4).count(rider => rider.returns is none)
+    == 3
+}
