@@ -52,8 +52,16 @@ const chancy_study = """
   }
   """
 
+const bare_study = """
+  \{
+    "garage": \{ "aisles": [\{ "name": "A", "at_meters": 0, "length_meters": 0 }] },
+    "trains": [\{ "leaves": "08:00" }],
+    "riders": \{}
+  }
+  """
+
 fn with_tool(scene: fn()) {
-  files = [("tiny", tiny_study), ("chancy", chancy_study), ("bad", "\{}")]
+  files = [("tiny", tiny_study), ("chancy", chancy_study), ("bare", bare_study), ("bad", "\{}")]
   scenarios.run(
     main,
     autostart: false,
@@ -224,6 +232,28 @@ test "one plan's months and aisles agree with the model, over runs that differ" 
     expect lines[0] == "10 spaces, and 104 visits a month."
     expect lines[9..11] == months
     expect lines[16..] == aisles
+  })
+}
+
+test "a study with no spaces, riders or choices gets one row, and no verdict" with scenarios {
+  stdout = """
+    0 spaces, and 0 visits a month.
+    8 runs of 6 months from an empty garage, with seed 1.
+    Counts are means for a month of 28 days. Times are minutes:seconds.
+
+                   missed  in last  search  search  gave  despite    bikes      owner
+    signs  rounds  trains    month  median     95%    up     room  removed  came back
+    none   none       0.0      0.0       -       -   0.0      0.0      0.0        0.0
+
+    """
+  with_tool(() => { expect run_command("bare") == CommandResult { stdout } })
+}
+
+test "a name from the file can't send commands to the terminal" with scenarios {
+  with_tool(() => {
+    scenarios.write_file("sly", tiny_study.replace("door", `\u001b[2J`))
+    printed = run_command("sly --months 1 --runs 1").stdout
+    expect printed.count("[2J") == 3 and not printed.bytes.has(0x1b)
   })
 }
 

@@ -22,6 +22,18 @@ test "a sign shows the racks as they were at its last refresh" (gaps: List<u8>) 
   }
 }
 
+test "refreshes keep time on the evening before day 0, when a midnight train's riders come" {
+  bike = rider(1).bike
+  var garage = Garage(three_aisles.aisles, start_of_day(0) - 150s)
+  var signs = Signs(Signage { positions: [Sign { at_meters: 0 }] }, three_aisles, garage)
+  expect garage.park(Place { aisle: 0, space: 0 }, bike)
+  for (early, is_full) in [(121s, false), (120s, true)] {
+    signs.refresh_until(start_of_day(0) - early, garage)
+    garage.advance_to(start_of_day(0) - early)
+    expect signs.says_full(0, 0, bike) == is_full
+  }
+}
+
 test "a walk in either direction stops at the first sign on the way" {
   positions = [20, 5, 15].map(at_meters => Sign { at_meters })
   signs = Signs(Signage { positions }, three_aisles, Garage(three_aisles.aisles, start_of_day(0)))

@@ -27,6 +27,15 @@ test "a space is free again once its bike has been collected" {
   expect tally_after([first, rider(2, start + 8h)]).search_seconds(100) == 16
 }
 
+test "nobody collects their bike before they've reached the platform" {
+  var simulation = Simulation(three_aisles, no_signs, start, 1)
+  simulation.add_rider(Rider { ..rider(1), returns: start })
+  simulation.run_until(start + 112s - 1ms)
+  expect (simulation.garage.arrivals, simulation.garage.departures) == (1, 0)
+  simulation.run_until(start + 112s)
+  expect simulation.garage.departures == 1
+}
+
 test "giving up is needless only if a suitable space is free" {
   hasty = tally_after([rider(1), Rider { ..rider(2), patience: 0s }])
   expect (hasty.gave_up, hasty.gave_up_needlessly) == (1, 1)

@@ -1,3 +1,5 @@
+import ./riders { Range }
+
 const station: [u8] = embed "../examples/station.json"
 
 fn mistake_after(written: Str, changed: Str) -> Text {
@@ -44,4 +46,34 @@ test "a damaged file is read or refused, and never crashes" (position: u16, new_
   index = Int(position) % source.size
   if new_byte is some(byte) { source[index] = byte } else { source.truncate(index) }
   _ = Study.parse(source) catch e { expect not e.message.is_empty() }
+}
+
+test "a study needs an aisle and a train" {
+  aisle = `{ "name": "A", "at_meters": 0, "length_meters": 1 }`
+  source = `{ "garage": { "aisles": [AISLE] }, "trains": [TRAIN], "riders": {} }`
+  expect Study.parse(
+    source.replace("AISLE", "").replace("TRAIN", `{ "leaves": "08:00" }`)
+  ) fails Mistake { message: `"garage.aisles": needs at least one aisle` }
+  expect Study.parse(source.replace("AISLE", aisle).replace("TRAIN", "")) fails Mistake {
+    message: `"trains": needs at least one train`,
+  }
+}
+
+test "what the file leaves out has the default that README.md gives" {
+  study = Study.parse(station)
+  expect (study.garage.platform_seconds, study.garage.street_seconds) == (60, 300)
+  expect (study.trains[0].weight, study.signs["entrance"].refresh_seconds) == (1, 120)
+  expect Mix {} == Mix {
+    commuters_per_weekday: 0,
+    weekend_parkers_per_week: 0,
+    cargo_bikes_per_weekday: 0,
+    cannot_lift_percent: 30.0,
+    follow_signs_percent: 80.0,
+    usual_aisle_percent: 10.0,
+    never_return_percent: 0.3,
+    long_trip_percent: 0.3,
+    long_trip_days: Range { min: 7, max: 42 },
+    early_seconds: Range { min: 180, max: 720 },
+    patience_seconds: Range { min: 120, max: 360 },
+  }
 }
