@@ -7,6 +7,7 @@ import ./comparison
 import ./garage { Garage }
 import ./layout { PositiveAmount }
 import ./report
+import ./search { Search }
 import ./simulation { Simulation }
 import ./study { Mistake, Study, without }
 import ./trial { Months, Series }
@@ -26,8 +27,8 @@ Options is cli.Cli {
   study as "STUDY", signs as "--signs NAME", rounds as "--rounds NAME"
 }
 
-// Nothing goes round the functions whose claims say when a bike may be collected, and how it's
-// tagged.
+// Nothing goes round the functions whose claims say how a bike is parked, collected and tagged.
+claim never uses Garage.park except [Search.step]
 claim never uses Garage.collect except [Simulation.run_next_event]
 claim never uses Garage.tag except [clearing.tag_idle_bikes]
 

@@ -38,6 +38,9 @@ pub fn Search.new(rider: Rider, layout: Layout) -> Search {
 pub fn Search.step(edit self, edit garage: Garage, layout: Layout, signs: Signs) -> Step {
   proved require signs.show_last_refresh(garage)
   proved require not garage.holds(@rider.bike.id)
+
+  // The garage judges the fit and the reach by the rider's real bike.
+  claim before Garage.park(_, _, bike) { bike == (old @rider).bike }
   claim every id: BikeId {
     garage.holds(id)
       == ((old garage).holds(id) or (id == @rider.bike.id and result is :ends(:parked(_))))

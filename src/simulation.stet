@@ -71,6 +71,8 @@ spec fn is_owner_back(riders: [Rider], id: BikeId, now: Moment) -> Bool {
 }
 
 pub fn Simulation.new(layout: Layout, signage: Signage, start: Moment, months: Size) -> Simulation {
+  claim before Signs.new(used, _, _) { used == signage }
+
   garage = Garage(layout.aisles, start)
   signs = Signs(signage, layout, garage)
   Simulation { garage, months: List.filled(months, Tally()), layout, signs }
@@ -172,6 +174,8 @@ fn Simulation.leave_bike(edit self, rider: Rider, place: Place, on_platform: Mom
 // Staff tag bikes only on the day of a round, but remove overdue ones every day. An owner who comes
 // back counts in the month of the removal, so the last months look no kinder than they are.
 pub fn Simulation.send_staff(edit self, rounds: Rounds, day: Int) {
+  claim before clearing.tag_idle_bikes(_, used) { used == rounds }
+
   if rounds.is_due(day) { clearing.tag_idle_bikes(edit @garage, rounds) }
   for bike in clearing.remove_overdue_bikes(edit @garage) {
     was_abandoned = @abandoned.swap_remove(bike.id)

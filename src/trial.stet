@@ -34,6 +34,10 @@ fn Trial.play(study: Study, plan: Plan, months: Months, seed: Int, run: Int) -> 
   claim result.riders == riders_of(study, months, seed, run)
   claim result.months.sum(month => month.riders) == result.riders.size
 
+  // The notice and the signs that the other claims are about are those of the manager's plan.
+  claim before Simulation.send_staff(_, rounds, _) { plan.rounds == rounds }
+  claim before Simulation.new(_, signage, _, _) { signage == plan.signage }
+
   days = months * days_per_month
 
   // Riders for a train just after midnight arrive the day before, so they're drawn this far ahead.
