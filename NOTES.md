@@ -6,10 +6,10 @@
 - Should a run begin with the abandoned bikes that a garage already has? For now it begins empty, so the report also gives the last month's missed trains.
 
 ## Rules that must always hold
-1. The bikes in the garage always equal arrivals minus departures and removals.
+1. The bikes in the garage always equal arrivals minus departures and removals, and a bike stands in one space at most.
 2. A bike only takes a free space that fits it and that its rider can reach.
 3. No bike is removed before its tag's full notice period has passed.
-4. Nobody rides off on someone else's bike.
+4. Nobody rides off on someone else's bike, and a bike is only collected once its owner is back.
 5. A sign is stale but never wrong: it shows the spaces that were free at its last refresh.
 6. The comparison is fair: every plan meets the same riders, and the same seed gives the same report.
 
