@@ -16,6 +16,10 @@ pub fn Bike.can_use(self, rack: Rack) -> Bool {
   // Every bike has somewhere to go.
   claim if rack == (if @is_cargo { Rack.wide } else { Rack.lower }) { result }
 
+  // The claims about parking and signs call this function, so they wouldn't notice these slips.
+  claim if rack == :upper and @rider_can_lift and not @is_cargo { result }
+  claim if rack == :wide and result { @is_cargo }
+
   match rack {
     :lower => not @is_cargo
     :upper => not @is_cargo and @rider_can_lift
