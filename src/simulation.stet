@@ -93,6 +93,8 @@ fn Simulation.schedule(edit self, at: Moment, take action: Action) {
     times_present(@events.items(), @garage, search.rider.bike.id) == 0
   }
 
+  claim @riders_lost() == (old self).riders_lost() - if action is :step(_) { 1 } else { 0 }
+
   @events.push(Event { at, number: @events_scheduled, action }, is_earlier)
   @events_scheduled += 1
 }
@@ -162,6 +164,7 @@ fn visit_of(rider: Rider, ending: Ending, on_platform: Moment, garage: Garage) -
 
 fn Simulation.leave_bike(edit self, rider: Rider, place: Place, on_platform: Moment) {
   proved require @riders.has(rider)
+  claim @riders_lost() == (old self).riders_lost()
 
   if rider.returns is some(returns) {
     // However late they were, nobody is back before they've reached the platform.
