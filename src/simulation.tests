@@ -80,6 +80,18 @@ test "a sign helps only with the aisles on it, and only the riders who follow it
   expect second_search(Rider { ..late, follows_signs: false }, Sign { at_meters: 0 }) == 40
 }
 
+test "a sign that nobody reads doesn't decide who wins a dead heat" {
+  // The second rider comes out of the full aisle A just as the third passes it, and both head for
+  // B.
+  riders = [
+    rider(1),
+    Rider { ..rider(2, start + 1h), follows_signs: false },
+    Rider { ..rider(3, start + 1h + 16s), follows_signs: false, habit: 1 },
+  ]
+
+  expect tally_after(riders, Signage { positions: [Sign { at_meters: 10 }] }) == tally_after(riders)
+}
+
 type Days = Int where 0 <= it <= 4
 
 test "the tally agrees with the garage's own books" (
