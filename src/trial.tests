@@ -190,3 +190,41 @@ test "a run agrees with the plain model" (
   diary = model.play(study, plan, 2, seed, 0)
   for month in 0..2 { expect_same_month(trial, diary, month) }
 }
+
+// These are 5 meters apart, so that walks take whole seconds and there are many dead heats.
+type Mark = Int where 0 <= it <= 5
+
+test "signs that tell nobody anything change no result, wherever they hang" (
+  shapes: [(Mark, Few, Few, Few); 3],
+  stairs: Mark,
+  marks: List<Mark>,
+  are_blank: Bool,
+  seed: Int,
+) {
+  aisles = List.filled_by(3, index => {
+    (mark, length, lower, upper) = shapes[index]
+    AisleLayout {
+      name: "{index}",
+      at_meters: 5 * mark,
+      length_meters: 5 * length,
+      lower: lower + 1,
+      upper,
+    }
+  })
+
+  // Either the signs list no aisle, or nobody reads them.
+  shows: List<Text>? = if are_blank { [] } else { none }
+  signage = Signage { positions: marks.map(mark => Sign { at_meters: 5 * mark, shows }) }
+  riders = Mix {
+    ..rush,
+    commuters_per_weekday: 20,
+    follow_signs_percent: if are_blank { 100.0 } else { 0.0 },
+    early_seconds: Range { min: 100, max: 130 },
+  }
+
+  garage = Layout { aisles, stairs_at_meters: 5 * stairs }
+  study = Study { garage, trains: [train("08:00")], riders }
+  signed = Trial.play(study, plan_with(none, signage), 1, seed, 0)
+  unsigned = Trial.play(study, plan_with(none), 1, seed, 0)
+  expect (signed.months, signed.censuses) == (unsigned.months, unsigned.censuses)
+}
