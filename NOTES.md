@@ -11,7 +11,7 @@
 3. No bike is removed before its tag's full notice period has passed.
 4. Nobody rides off on someone else's bike, and a bike is only collected once its owner is back.
 5. A sign is stale but never wrong: it shows the spaces that were free at its last refresh.
-6. The comparison is fair: every plan meets the same riders, and the same seed gives the same report.
+6. The comparison is fair: every plan meets the same riders, a sign that tells nobody anything changes no result, and the same seed gives the same report.
 
 ## Other rules
 - A run begins on a Monday, and a month is 28 days. A visit counts in the month of its train.
@@ -19,7 +19,7 @@
 - Each visit is drawn afresh, so riders don't learn from one day to the next. Values near the middle of a range are the likeliest.
 - Only cargo bikes may use wide bays. Each kind of rack is spread evenly along its aisle.
 - People walk at 1.25 meters a second, and never block each other. Parking takes 20 seconds in a lower rack, 40 in an upper one and 30 in a wide bay.
-- Riders know which kinds of rack each aisle has. After any usual aisle, they try the one that's the least out of their way to the stairs, and take its first suitable space. Whoever reaches a space first gets it.
+- Riders know which kinds of rack each aisle has. After any usual aisle, they try the one that's the least out of their way to the stairs, and take its first suitable space. Whoever reaches a space first gets it. A dead heat goes to the rider who was drawn first, whatever the plan.
 - A full aisle costs the walk to its end and back. A rider never tries an aisle again that they've found full, or that a sign has shown as full for their bike.
 - A rider gives up on leaving a full aisle with their patience spent, or when no aisle is left to try.
 - Search time runs from the entrance until the rider reaches a space or gives up. Reaching the train just as it leaves is catching it.

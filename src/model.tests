@@ -96,7 +96,8 @@ fn spots_of(layout: Layout) -> List<Spot> {
 fn walk(cm: Int) -> Duration { 1s * cm.abs() / 125 }
 
 fn Model.play_until(edit self, end: Moment) {
-  while @people.find_min_by(person => person.due) is some(next) and @people[next].due <= end {
+  while @people.find_min_by(person => (person.due, Int(person.rider.bike.id))) is some(next) {
+    if @people[next].due > end { return }
     @act(@people.remove(next))
   }
 }

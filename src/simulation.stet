@@ -12,10 +12,19 @@ import ./tally { Parking, Tally, Visit }
 // A search is boxed because the queue moves its events around a lot.
 type Action = step(Box<Search>) | collect(Place, BikeId)
 
-// Events at the same moment happen in the order in which they were scheduled.
-data Event { at: Moment, number: Int, action: Action }
+fn Action.bike_number(self) -> Int {
+  match self {
+    :step(search) => Int(search.rider.bike.id)
+    :collect(_, id) => Int(id)
+  }
+}
 
-fn is_earlier(a: Event, b: Event) -> Bool { (a.at, a.number) < (b.at, b.number) }
+data Event { at: Moment, action: Action }
+
+// Events at the same moment go by their bikes' numbers, which are the same under every plan.
+fn is_earlier(a: Event, b: Event) -> Bool {
+  if a.at == b.at { a.action.bike_number() < b.action.bike_number() } else { a.at < b.at }
+}
 
 pub type Simulation {
   pub readonly garage: Garage,
@@ -25,7 +34,6 @@ pub type Simulation {
   signs: Signs,
   abandoned: Set<BikeId> = Set(),  // those that are still in the garage
   events: Heap<Event> = Heap(),
-  events_scheduled: Int = 0,
 }
   // A sign is stale but never wrong.
   claim @signs.show_last_refresh(@garage)
@@ -88,15 +96,14 @@ pub fn Simulation.add_rider(edit self, rider: Rider) {
 }
 
 fn Simulation.schedule(edit self, at: Moment, take action: Action) {
-  proved require is_called_for(Event { at, number: @events_scheduled, action }, @riders)
+  proved require is_called_for(Event { at, action }, @riders)
   proved require if action is :step(search) {
     times_present(@events.items(), @garage, search.rider.bike.id) == 0
   }
 
   claim @riders_lost() == (old self).riders_lost() - if action is :step(_) { 1 } else { 0 }
 
-  @events.push(Event { at, number: @events_scheduled, action }, is_earlier)
-  @events_scheduled += 1
+  @events.push(Event { at, action }, is_earlier)
 }
 
 pub fn Simulation.run_until(edit self, end: Moment) {
