@@ -30,6 +30,13 @@ test "weekend parkers are back on Sunday or Monday" {
   expect days.size == 50 and Set.of(days) == Set.of([6, 7])
 }
 
+test "weekend parkers who take an evening train are back on Sunday or Monday too" {
+  mix = Mix { ..regulars, weekend_parkers_per_week: 100 }
+  var crowd = Crowd(mix, [train("18:00")], 1, 0)
+  days = crowd.draw_day(4).filter_map(rider => (try rider.returns - start_of_day(0)) / 24h)
+  expect Set.of(days) == Set.of([6, 7])
+}
+
 test "a long trip takes every length in its range, and no other" {
   long_trip_days = Range { min: 10, max: 13 }
   mix = Mix { ..regulars, commuters_per_weekday: 200, long_trip_percent: 100.0, long_trip_days }
