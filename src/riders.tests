@@ -37,6 +37,24 @@ test "weekend parkers who take an evening train are back on Sunday or Monday too
   expect Set.of(days) == Set.of([6, 7])
 }
 
+test "whenever their train leaves, each kind of rider is back when NOTES.md says" (
+  trains: Timetable,
+  week: u8,
+  seed: Int,
+) {
+  monday = 7 * Int(week)
+  workers = Mix { ..regulars, commuters_per_weekday: 5, cargo_bikes_per_weekday: 5 }
+  var crowd = Crowd(workers, trains, seed, 0)
+  for rider in crowd.draw_day(monday + each(0, 4)) {
+    expect rider.returns is some(back) and 7h <= back - rider.train_leaves <= 11h
+  }
+
+  crowd = Crowd(Mix { ..regulars, weekend_parkers_per_week: 100 }, trains, seed, 0)
+  parkers = crowd.draw_day(monday + 4) + crowd.draw_day(monday + 5)
+  days = parkers.filter_map(rider => (try rider.returns - start_of_day(monday)) / 24h)
+  expect days.size == 100 and Set.of(days) == Set.of([6, 7])
+}
+
 test "a long trip takes every length in its range, and no other" {
   long_trip_days = Range { min: 10, max: 13 }
   mix = Mix { ..regulars, commuters_per_weekday: 200, long_trip_percent: 100.0, long_trip_days }
