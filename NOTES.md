@@ -15,7 +15,7 @@
 
 ## Other rules
 - A run begins on a Monday, and a month is 28 days. A visit counts in the month of its train.
-- Commuters and cargo bikes come from Monday to Friday, and are back 7 to 11 hours after their train. Half of the weekend parkers leave on Friday and half on Saturday, and they're back on Sunday or Monday.
+- Commuters and cargo bikes come from Monday to Friday, and are back 7 to 11 hours after their train. Half of the weekend parkers leave on Friday and half on Saturday, and they're back on Sunday or Monday, 7 to 11 hours after their train's time of day but by 23:59. A long trip lasts its days and 7 to 11 hours more.
 - Each visit is drawn afresh, so riders don't learn from one day to the next. Values near the middle of a range are the likeliest.
 - Only cargo bikes may use wide bays. Each kind of rack is spread evenly along its aisle.
 - People walk at 1.25 meters a second, and never block each other. Parking takes 20 seconds in a lower rack, 40 in an upper one and 30 in a wide bay.

@@ -116,22 +116,25 @@ fn Crowd.draw_rider(edit self, kind: Kind, day: Int) -> Rider {
     patience: 1s * @mix.patience_seconds.draw(edit @rng),
     follows_signs: @happens(@mix.follow_signs_percent),
     habit: if @happens(@mix.usual_aisle_percent) { u32.wrap(@rng.next()) } else { none },
-    returns: @draw_absence(kind, weekday_of(day)).map(absence => train_leaves + absence),
+    returns: @draw_return(kind, day, train_leaves),
   }
 }
 
-// How long a rider is away, or none if that's forever.
-fn Crowd.draw_absence(edit self, kind: Kind, weekday: Weekday) -> Duration? {
+// When a rider is back, or none if they never are.
+fn Crowd.draw_return(edit self, kind: Kind, day: Int, train_leaves: Moment) -> Moment? {
   if @happens(@mix.never_return_percent) { return none }
-  nights = if @happens(@mix.long_trip_percent) {
-    @mix.long_trip_days.draw(edit @rng)
-  } else if kind == :weekend_parker {
-    Int(Weekday.sunday) - Int(weekday) + @rng.below(2)  // They're back on Sunday or on Monday.
-  } else {
-    0
+  if @happens(@mix.long_trip_percent) {
+    return train_leaves + one_day * @mix.long_trip_days.draw(edit @rng) + @draw_hours_away()
   }
 
-  one_day * nights + 1m * @rng.between(7 * 60, 11 * 60)
+  if kind != :weekend_parker { return train_leaves + @draw_hours_away() }
+
+  // They're back on Sunday or on Monday, and before midnight however late their train was.
+  nights = Int(Weekday.sunday) - Int(weekday_of(day)) + @rng.below(2)
+  last_minute = start_of_day(day + nights + 1) - 1m
+  min(train_leaves + one_day * nights + @draw_hours_away(), last_minute)
 }
+
+fn Crowd.draw_hours_away(edit self) -> Duration { 1m * @rng.between(7 * 60, 11 * 60) }
 
 fn Crowd.happens(edit self, percent: Percent) -> Bool { @rng.chance(percent / 100.0) }
