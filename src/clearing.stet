@@ -1,7 +1,7 @@
 // The staff's rounds. They see how long a bike has stood, but not whether its owner will be back.
 import ./bikes { Bike, BikeId }
 import ./calendar { one_day }
-import ./garage { Garage, Place }
+import ./garage { Garage, Place, parked_at }
 import ./layout { Amount, PositiveAmount }
 
 pub data Rounds {
@@ -16,6 +16,13 @@ pub fn Rounds.is_due(self, day: Int) -> Bool { day % @every_days == 0 }
 pub fn tag_idle_bikes(edit garage: Garage, rounds: Rounds) {
   // Each tag gives all the notice that the manager asked for.
   claim before Garage.tag(_, _, notice) { notice == 24h * rounds.notice_days }
+
+  // No bike gets one until it has stood for as long as the manager allows.
+  claim before Garage.tag(racks, place, _) {
+    parked_at(racks, place) is some(parked)
+      and racks.now - parked.since >= 24h * rounds.tag_after_days
+  }
+
   claim every id: BikeId { garage.holds(id) == (old garage).holds(id) }
 
   for place in garage.places() {

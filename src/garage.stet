@@ -53,6 +53,14 @@ pub type Garage {
     }
   }
 
+  // Only `tag` gives a bike a tag, so the claims about its callers cover every notice. Nothing else
+  // changes a bike that stays in its space.
+  claim every pub method except [tag] {
+    every place: Place {
+      is_left_alone(parked_at(old self, place), parked_at(self, place))
+    }
+  }
+
   claim @past.last() is some(latest) and latest.taken <= @now
 
   // The past is never rewritten, and the time that passes is added to it with the racks as they
@@ -84,6 +92,11 @@ spec fn is_tag_honest(before: Parked?, after: Parked?, now: Moment) -> Bool {
   if before?.tag is some(earlier) { return parked.tag == earlier }
   tag = parked.tag else return true
   tag.attached == now
+}
+
+spec fn is_left_alone(before: Parked?, after: Parked?) -> Bool {
+  parked = after else return true
+  if before is none { parked.tag is none } else { before == parked }
 }
 
 spec fn count_free(spaces: [Space], rack: Rack) -> Int {
@@ -166,7 +179,7 @@ pub fn Garage.places(self) -> List<Place> {
   places
 }
 
-spec fn parked_at(garage: Garage, place: Place) -> Parked? {
+pub spec fn parked_at(garage: Garage, place: Place) -> Parked? {
   aisle = try garage.aisles.get(place.aisle)
   (try aisle.spaces.get(place.space)).parked
 }

@@ -31,6 +31,7 @@ Options is cli.Cli {
 claim never uses Garage.park except [Search.step]
 claim never uses Garage.collect except [Simulation.run_next_event]
 claim never uses Garage.tag except [clearing.tag_idle_bikes]
+claim never uses clearing.tag_idle_bikes except [Simulation.send_staff]
 
 // With no clock or other port to draw on, the same file and options always give the same report.
 fn make_report(source: [u8], options: Options) -> Text uses nothing {
