@@ -11,6 +11,10 @@ pub data Score {
 }
 
 fn Score.new(study: Study, plan: Plan, series: Series) -> Score {
+  // The plan that's played is the one whose name the score bears.
+  claim before Series.play(_, _, played) { played == plan }
+  claim result.plan == plan
+
   trials = series.play(study, plan)
   runs = trials.map(trial => Tally.total(trial.months))
   Score {

@@ -103,6 +103,8 @@ fn verdict(best: Score, next: Score, series: Series) -> Text {
 
 // One plan's months, and how its aisles end up.
 pub fn close_up(study: Study, series: Series, plan: Plan, trials: [Trial]) -> Text {
+  proved require every trial in trials { trial.plan == plan }
+
   aisles = study.garage.aisles
   aisle_rows = List.filled_by(aisles.size, index => {
     aisle_cells(aisles[index], trials.map(trial => trial.censuses[series.months - 1].aisles[index]))

@@ -52,13 +52,25 @@ fn Study.check_aisle_names(self) {
 
 fn choices<T>(named: Map<Text, T>) -> List<Text> { [without] + named.keys() }
 
+// Whether the plan has the signs and the rounds that the file gives under its two names.
+spec fn Study.describes(self, plan: Plan) -> Bool {
+  signage = if plan.signs_name == "none" { no_signs } else { @signs.get(plan.signs_name) }
+  signage == plan.signage and plan.rounds == @rounds.get(plan.rounds_name)
+}
+
 // Every combination, beginning with the one that does nothing.
 pub fn Study.plans(self) -> List<Plan> {
+  claim every plan in result { @describes(plan) }
+
   choices(@signs)
     .flat_map(signs_name => choices(@rounds).map(rounds_name => @plan(signs_name, rounds_name)))
 }
 
 pub fn Study.find_plan(self, signs_name: Str, rounds_name: Str) -> Plan {
+  claim if succeeds {
+    @describes(result) and result.signs_name == signs_name and result.rounds_name == rounds_name
+  }
+
   check_choice("signs", signs_name, choices(@signs))
   check_choice("rounds", rounds_name, choices(@rounds))
   @plan(signs_name, rounds_name)

@@ -13,7 +13,12 @@ pub type Months = Int where 1 <= it <= 100_000
 // How much to play. Each run has its own riders, who are the same under every plan.
 pub data Series { months: Months, runs: PositiveAmount, seed: Int }
 
-pub data Trial { months: List<Tally>, censuses: List<Census>, riders: ProofOnly<List<Rider>> }
+pub data Trial {
+  months: List<Tally>,
+  censuses: List<Census>,
+  plan: ProofOnly<Plan>,
+  riders: ProofOnly<List<Rider>>,
+}
 
 // Each month's racks are counted on its last Friday, when commuters and weekend parkers overlap.
 const census_day = 25
@@ -25,6 +30,7 @@ spec fn riders_of(study: Study, months: Months, seed: Int, run: Int) -> [Rider] 
 
 pub fn Series.play(self, study: Study, plan: Plan) -> List<Trial> {
   claim result.size == @runs
+  claim every trial in result { trial.plan == plan }
   claim every run, trial in result { trial.riders == riders_of(study, @months, @seed, run) }
 
   parallel.filled_by(@runs, run => Trial.play(study, plan, @months, @seed, run))
@@ -35,6 +41,7 @@ fn Trial.play(study: Study, plan: Plan, months: Months, seed: Int, run: Int) -> 
   claim result.months.sum(month => month.riders) == result.riders.size
 
   // The notice and the signs that the other claims are about are those of the manager's plan.
+  claim result.plan == plan
   claim before Simulation.send_staff(_, rounds, _) { plan.rounds == rounds }
   claim before Simulation.new(_, signage, _, _) { signage == plan.signage }
 
@@ -80,5 +87,5 @@ fn Trial.play(study: Study, plan: Plan, months: Months, seed: Int, run: Int) -> 
   }
 
   simulation.finish()
-  Trial { months: simulation.months, censuses, riders: simulation.riders }
+  Trial { months: simulation.months, censuses, plan: proof_only(plan), riders: simulation.riders }
 }
