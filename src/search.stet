@@ -41,6 +41,10 @@ pub fn Search.step(edit self, edit garage: Garage, layout: Layout, signs: Signs)
 
   // The garage judges the fit and the reach by the rider's real bike.
   claim before Garage.park(_, _, bike) { bike == (old @rider).bike }
+
+  // The rider reads the signs that they were given, and looks for room for that same bike.
+  claim before Signs.says_full(seen, _, _, bike) { seen == signs and bike == (old @rider).bike }
+
   claim every id: BikeId {
     garage.holds(id)
       == ((old garage).holds(id) or (id == @rider.bike.id and result is :ends(:parked(_))))
