@@ -59,13 +59,14 @@ data Model {
   diary: Diary = Diary {},
 }
 
-// Every rider has to arrive on the day of their train.
+// Every rider has to arrive less than a day before their train.
 pub fn play(study: Study, plan: Plan, months: Int, seed: Int, run: Int) -> Diary {
   var crowd = Crowd(study.riders, study.trains, seed, run)
   var model = Model { layout: study.garage, signage: plan.signage, spots: spots_of(study.garage) }
+  model.admit(crowd.draw_day(0))
   for day in 0..28 * months {
     noon = Moment.epoch() + 24h * day + 12h
-    for rider in crowd.draw_day(day) { model.people.push(Person { rider, due: rider.arrives }) }
+    if day + 1 < 28 * months { model.admit(crowd.draw_day(day + 1)) }
     model.play_until(noon)
     is_last_friday = day % 7 == 4 and (day + 7) / 28 > day / 28
     if is_last_friday { model.count_racks(day / 28) }
@@ -95,6 +96,10 @@ fn spots_of(layout: Layout) -> List<Spot> {
 
 fn walk(cm: Int) -> Duration { 1s * cm.abs() / 125 }
 
+fn Model.admit(edit self, riders: [Rider]) {
+  for rider in riders { @people.push(Person { rider, due: rider.arrives }) }
+}
+
 fn Model.play_until(edit self, end: Moment) {
   while @people.find_min_by(person => (person.due, Int(person.rider.bike.id))) is some(next) {
     if @people[next].due > end { return }
@@ -116,7 +121,7 @@ fn Model.act(edit self, person: Person) {
 fn Model.reads_full(self, person: Person, aisle: Int) -> Bool {
   name = @layout.aisles[aisle].name
   ms = person.due.ms()
-  refresh = Moment.from_ms(ms - ms % (1000 * @signage.refresh_seconds))
+  refresh = Moment.from_ms(ms - ms.floor_mod(1000 * @signage.refresh_seconds))
   signs_here = @signage.positions.filter(sign => sign.at_meters == person.at_meters)
   person.rider.follows_signs
     and signs_here.any(sign => (sign.shows else [name]).has(name))

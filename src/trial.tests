@@ -162,6 +162,7 @@ test "a run agrees with the plain model" (
   signs: [(Meters, List<Few>?)?; 3],
   refresh: u8,
   days: (Few, Few, Few)?,
+  runs_at_night: Bool,
   seed: Int,
 ) {
   aisles = List.filled_by(3, index => {
@@ -184,7 +185,10 @@ test "a run agrees with the plain model" (
   garage = Layout { aisles, stairs_at_meters, platform_seconds: 45, street_seconds: 70 }
 
   // The later trains' riders meet the staff, and the morning's riders who are coming back.
-  trains = [train("08:00", 5), train("12:02"), train("17:00")]
+  var trains: Timetable = [train("08:00", 5), train("12:02"), train("17:00")]
+
+  // These two trains' riders meet each other, and may come in the month before their train's.
+  if runs_at_night { trains = trains + [train("00:01", 5), train("23:59", 5)] }
   study = Study { garage, trains, riders: rush }
   trial = Trial.play(study, plan, 2, seed, 0)
   diary = model.play(study, plan, 2, seed, 0)
