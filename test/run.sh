@@ -19,3 +19,11 @@ code=0
 "$PROGRAM" missing 2> err || code=$?
 test "$code" = 2
 grep -q 'no such file or folder' err
+
+# A report that couldn't be written isn't passed off as a success.
+if [ -c /dev/full ]; then
+  code=0
+  "$PROGRAM" "$station" --months 1 --runs 1 > /dev/full 2> err || code=$?
+  test "$code" = 3
+  grep -q '^garage: output was lost' err
+fi
