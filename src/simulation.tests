@@ -27,6 +27,14 @@ test "a space is free again once its bike has been collected" {
   expect tally_after([first, rider(2, start + 8h)]).search_seconds(100) == 16
 }
 
+test "a rider in an aisle doesn't notice a space there that's freed ahead of them" {
+  // The second rider enters aisle A after 8 seconds, and passes its space after 16.
+  for (freed, seconds) in [(8s, 16), (9s, 40)] {
+    first = Rider { ..rider(1), returns: start + 8h + freed }
+    expect tally_after([first, rider(2, start + 8h)]).search_seconds(100) == seconds
+  }
+}
+
 test "nobody collects their bike before they've reached the platform" {
   var simulation = Simulation(three_aisles, no_signs, start, 1)
   simulation.add_rider(Rider { ..rider(1), returns: start })
