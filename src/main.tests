@@ -273,3 +273,198 @@ test "bad input is refused" with scenarios {
     expect run_command("tiny --runs 0").exit_code == 2
   })
 }
+
+// One rider comes each workday to an aisle of 30 spaces, and abandons their bike.
+const lone_rider_study = """
+  \{
+    "garage": \{ "aisles": [\{ "name": "A", "at_meters": 10, "length_meters": 15, "lower": 30 }] },
+    "trains": [\{ "leaves": "08:00" }],
+    "riders": \{
+      "commuters_per_weekday": 1,
+      "cannot_lift_percent": 0,
+      "follow_signs_percent": 100,
+      "usual_aisle_percent": 0,
+      "never_return_percent": 100,
+      "long_trip_percent": 0,
+      "early_seconds": \{ "min": 300, "max": 300 },
+      "patience_seconds": \{ "min": 120, "max": 120 }
+    },
+    CHOICES
+  }
+  """
+
+const entrance_sign = `"signs": { "entrance": { "positions": [{ "at_meters": 0 }] } }`
+const half_yearly = `"half-yearly": { "every_days": 182, "tag_after_days": 28, "notice_days": 28 }`
+const monthly = `"monthly": { "every_days": 28, "tag_after_days": 21, "notice_days": 14 }`
+
+fn lone_rider(rounds: [Str], has_sign: Bool = false) -> Text {
+  signs = if has_sign { ", {entrance_sign}" } else { "" }
+  lone_rider_study.replace("CHOICES", "\"rounds\": \{ {rounds.join(", ")} }{signs}")
+}
+
+fn expect_report(study: Str, options: Str, stdout: Str) {
+  with_tool(() => {
+    scenarios.write_file("study", study)
+    expect run_command("study {options}") == CommandResult { stdout }
+  })
+}
+
+test "the ranking says when the run was too short for some rounds" with scenarios {
+  stdout = """
+    30 spaces, and 20 visits a month.
+    2 runs of 6 months from an empty garage, with seed 1.
+    Counts are means for a month of 28 days. Times are minutes:seconds.
+
+                        missed  in last  search  search  gave  despite    bikes      owner
+    signs  rounds       trains    month  median     95%    up     room  removed  came back
+    none   monthly         5.0      5.0    0:15    0:32   5.0      0.0     11.0        0.0
+    none   none           15.0     20.0    0:32    0:32  15.0      0.0      0.0        0.0
+    none   half-yearly    15.0     20.0    0:32    0:32  15.0      0.0      0.0        0.0
+
+    First: signs "none" with rounds "monthly".
+    Next: signs "none" with rounds "none".
+    Run by run on missed trains, the first won 2, lost 0 and tied 0.
+
+    Rounds "half-yearly" removed no bike. One abandoned on the first morning would go in month 8, so raise --months.
+
+    """
+  expect_report(lone_rider([half_yearly, monthly]), "--months 6 --runs 2", stdout)
+}
+
+test "one plan's report says when the run was too short for its rounds" with scenarios {
+  stdout = """
+    30 spaces, and 20 visits a month.
+    2 runs of 7 months from an empty garage, with seed 1.
+    Counts are means for a month of 28 days. Times are minutes:seconds.
+
+    The months under signs "none" with rounds "half-yearly".
+    The racks are counted at noon on each month's last Friday.
+
+            bikes    of them  missed  search  search  gave  despite    bikes      owner
+    month  inside  abandoned  trains  median     95%    up     room  removed  came back
+        1    20.0       20.0     0.0    0:12    0:16   0.0      0.0      0.0        0.0
+        2    30.0       30.0    10.0    0:20    0:32  10.0      0.0      0.0        0.0
+        3    30.0       30.0    20.0    0:32    0:32  20.0      0.0      0.0        0.0
+        4    30.0       30.0    20.0    0:32    0:32  20.0      0.0      0.0        0.0
+        5    30.0       30.0    20.0    0:32    0:32  20.0      0.0      0.0        0.0
+        6    30.0       30.0    20.0    0:32    0:32  20.0      0.0      0.0        0.0
+        7    30.0       30.0    20.0    0:32    0:32  20.0      0.0      0.0        0.0
+
+    The aisles at the last count: x is abandoned, # is in use and . is free.
+
+                                                      free   free  free
+    aisle  spaces                                    lower  upper  wide
+    A      xxxxxxxxxxxxxxxxxxxxxxxxxxxxxxxxxxxxxxxx    0.0      -     -
+
+    Rounds "half-yearly" removed no bike. One abandoned on the first morning would go in month 8, so raise --months.
+
+    """
+  expect_report(
+    lone_rider([half_yearly, monthly]),
+    "--months 7 --runs 2 --rounds half-yearly",
+    stdout,
+  )
+}
+
+test "rounds that removed no bike get one line each, in the file's order" with scenarios {
+  rounds = [
+    `"slow": { "every_days": 7, "tag_after_days": 14, "notice_days": 14 }`,
+    `"just-in-time": { "every_days": 7, "tag_after_days": 14, "notice_days": 13 }`,
+    `"at-once": { "every_days": 100, "tag_after_days": 0, "notice_days": 56 }`,
+    `"late": { "every_days": 10, "tag_after_days": 21, "notice_days": 25 }`,
+  ]
+
+  stdout = """
+    30 spaces, and 20 visits a month.
+    2 runs of 1 month from an empty garage, with seed 1.
+    Counts are means for a month of 28 days. Times are minutes:seconds.
+
+                            missed  in last  search  search  gave  despite    bikes      owner
+    signs     rounds        trains    month  median     95%    up     room  removed  came back
+    none      none             0.0      0.0    0:12    0:16   0.0      0.0      0.0        0.0
+    none      slow             0.0      0.0    0:12    0:16   0.0      0.0      0.0        0.0
+    none      just-in-time     0.0      0.0    0:12    0:16   0.0      0.0      1.0        0.0
+    none      at-once          0.0      0.0    0:12    0:16   0.0      0.0      0.0        0.0
+    none      late             0.0      0.0    0:12    0:16   0.0      0.0      0.0        0.0
+    entrance  none             0.0      0.0    0:12    0:16   0.0      0.0      0.0        0.0
+    entrance  slow             0.0      0.0    0:12    0:16   0.0      0.0      0.0        0.0
+    entrance  just-in-time     0.0      0.0    0:12    0:16   0.0      0.0      1.0        0.0
+    entrance  at-once          0.0      0.0    0:12    0:16   0.0      0.0      0.0        0.0
+    entrance  late             0.0      0.0    0:12    0:16   0.0      0.0      0.0        0.0
+
+    First: signs "none" with rounds "none".
+    Next: signs "none" with rounds "slow".
+    Run by run on missed trains, the first won 0, lost 0 and tied 2.
+
+    Rounds "slow" removed no bike. One abandoned on the first morning would go in month 2, so raise --months.
+    Rounds "at-once" removed no bike. One abandoned on the first morning would go in month 3, so raise --months.
+    Rounds "late" removed no bike. One abandoned on the first morning would go in month 2, so raise --months.
+
+    """
+  expect_report(lone_rider(rounds, has_sign: true), "--months 1 --runs 2", stdout)
+}
+
+test "rounds that had the time but found no bike to remove don't ask for more months"
+    with scenarios {
+  weekly = `"weekly": { "every_days": 7, "tag_after_days": 14, "notice_days": 7 }`
+  study = lone_rider([weekly, half_yearly]).replace(`return_percent": 100`, `return_percent": 0`)
+  stdout = """
+    30 spaces, and 20 visits a month.
+    2 runs of 1 month from an empty garage, with seed 1.
+    Counts are means for a month of 28 days. Times are minutes:seconds.
+
+                        missed  in last  search  search  gave  despite    bikes      owner
+    signs  rounds       trains    month  median     95%    up     room  removed  came back
+    none   none            0.0      0.0    0:08    0:08   0.0      0.0      0.0        0.0
+    none   weekly          0.0      0.0    0:08    0:08   0.0      0.0      0.0        0.0
+    none   half-yearly     0.0      0.0    0:08    0:08   0.0      0.0      0.0        0.0
+
+    First: signs "none" with rounds "none".
+    Next: signs "none" with rounds "weekly".
+    Run by run on missed trains, the first won 0, lost 0 and tied 2.
+
+    Rounds "weekly" removed no bike.
+    Rounds "half-yearly" removed no bike. One abandoned on the first morning would go in month 8, so raise --months.
+
+    """
+  expect_report(study, "--months 1 --runs 2", stdout)
+}
+
+test "a report says nothing of rounds that it didn't play" with scenarios {
+  stdout = """
+    30 spaces, and 20 visits a month.
+    2 runs of 2 months from an empty garage, with seed 1.
+    Counts are means for a month of 28 days. Times are minutes:seconds.
+
+    The months under signs "entrance" with rounds "none".
+    The racks are counted at noon on each month's last Friday.
+
+            bikes    of them  missed  search  search  gave  despite    bikes      owner
+    month  inside  abandoned  trains  median     95%    up     room  removed  came back
+        1    20.0       20.0     0.0    0:12    0:16   0.0      0.0      0.0        0.0
+        2    30.0       30.0    10.0    0:00    0:20  10.0      0.0      0.0        0.0
+
+    The aisles at the last count: x is abandoned, # is in use and . is free.
+
+                                                      free   free  free
+    aisle  spaces                                    lower  upper  wide
+    A      xxxxxxxxxxxxxxxxxxxxxxxxxxxxxxxxxxxxxxxx    0.0      -     -
+
+    """
+  expect_report(
+    lone_rider([half_yearly, monthly], has_sign: true),
+    "--months 2 --runs 2 --signs entrance",
+    stdout,
+  )
+}
+
+test "rounds that removed no bike are named as they are in the verdict" with scenarios {
+  sly = half_yearly.replace("half-yearly", `\u001b[2J\n\"é`)
+  with_tool(() => {
+    scenarios.write_file("sly", lone_rider([sly]))
+    printed = run_command("sly --months 1 --runs 1").stdout
+    name = "\"\u{fffd}[2J\u{fffd}\"é\""
+    expect printed.contains("\nNext: signs \"none\" with rounds {name}.\n")
+    expect printed.contains("\nRounds {name} removed no bike. ")
+  })
+}
