@@ -468,3 +468,82 @@ test "rounds that removed no bike are named as they are in the verdict" with sce
     expect printed.contains("\nRounds {name} removed no bike. ")
   })
 }
+
+// Few bikes are left behind here, so the same rounds may remove one in some runs and not in others.
+// Whether it found a space can depend on the sign, as these riders try just one aisle.
+const sparse_study = """
+  \{
+    "garage": \{ "aisles": [
+      \{ "name": "A", "at_meters": 0, "length_meters": 10, "lower": 1 },
+      \{ "name": "B", "at_meters": 10, "length_meters": 10, "lower": 1 }
+    ] },
+    "trains": [\{ "leaves": "07:00" }, \{ "leaves": "08:00" }],
+    "riders": \{
+      "commuters_per_weekday": 2,
+      "never_return_percent": 3,
+      "long_trip_percent": 3,
+      "patience_seconds": \{ "min": 0, "max": 0 }
+    },
+    "signs": \{ "door": \{ "positions": [\{ "at_meters": 0 }] } },
+    "rounds": \{ ROUNDS }
+  }
+  """
+
+// What the model says that a report of these plans should end with.
+fn modeled_warnings(study: Study, plans: [Plan], series: Series) -> List<Text> {
+  var lines = List<Text>()
+  for name, rounds in study.rounds {
+    diaries = plans.filter(plan => plan.rounds_name == name).flat_map(plan => {
+      List.filled_by(series.runs, run => model.play(study, plan, series.months, series.seed, run))
+    })
+
+    if diaries.is_empty() or diaries.any(diary => not diary.removals.is_empty()) { continue }
+    var line = "Rounds \"{name}\" removed no bike."
+    month = model.first_removal_month(rounds)
+    if month > series.months {
+      line.add(" One abandoned on the first morning would go in month {month}, so raise --months.")
+    }
+
+    lines.push(line)
+  }
+
+  lines
+}
+
+type Days = Int where 0 <= it <= 40
+type Few = Int where 1 <= it <= 3
+
+test "either report ends by naming just those of its rounds that removed no bike" (
+  days: [(Days, Days, Days); 3],
+  months: Few,
+  run_count: Few,
+  seed: u32,
+) with scenarios {
+  names = ["b", "c", "a"]
+  choices = List.filled_by(3, index => {
+    (gap, wait, notice) = days[index]
+    fields = "\"every_days\": {gap + 1}, \"tag_after_days\": {wait}, \"notice_days\": {notice}"
+    "\"{names[index]}\": \{ {fields} }"
+  })
+
+  source = sparse_study.replace("ROUNDS", choices.join(", "))
+  study = Study.parse(source)
+  reports: List<(Str, List<Plan>)> = [
+    ("", study.plans()),
+    ("--signs door", [study.find_plan("door", "none")]),
+    ("--rounds c", [study.find_plan("none", "c")]),
+  ]
+
+  with_tool(() => {
+    scenarios.write_file("sparse", source)
+    for (options, plans) in reports {
+      printed = run_command("sparse --months {months} --runs {run_count} --seed {seed} {options}")
+      lines = printed.stdout.lines()
+      last_of_the_rest = if options == "" { "Run by run " } else { "B " }
+      end = lines.find_where(line => line.starts_with(last_of_the_rest)) else panic("no report")
+      warnings = modeled_warnings(study, plans, Series { months, runs: run_count, seed })
+      expect lines[end + 1..].map(line => "{line}")
+        == if warnings.is_empty() { warnings } else { [""] + warnings }
+    }
+  })
+}

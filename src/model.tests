@@ -237,6 +237,13 @@ fn Model.clear(edit self, rounds: Rounds, day: Int, noon: Moment) {
   }
 }
 
+// The month, counted from 1, in which a bike that's abandoned on the first morning would go.
+pub fn first_removal_month(rounds: Rounds) -> Int {
+  var day = 0
+  while day < rounds.tag_after_days { day += rounds.every_days }
+  (day + rounds.notice_days) / 28 + 1
+}
+
 // The time within which this share of the searches were over.
 pub fn percentile(visits: [Visit], percent: Int) -> Int? {
   visits.map(visit => visit.seconds).sorted().get((visits.size * percent).ceil_div(100) - 1)
