@@ -3,7 +3,7 @@
 ## Open questions
 - The spec gives no figures for how riders behave. The defaults in README.md and the times below are guesses. Are there counts from a real station to set them by?
 - It doesn't say what a rider does who finds no space. Here they give up, park in a street that never fills, and may still catch their train. Wherever the street is quicker than the racks, a full garage can look good. At the default `street_seconds` that happens once the aisles are some 200 meters from the entrance and the stairs. Should the street cost more, or count as a missed train?
-- Should a run begin with the abandoned bikes that a garage already has? For now it begins empty, so the report also gives the last month's missed trains. The first round finds it empty too, so rounds that are a whole run or more apart do nothing, and tie with `none`. In the default 6 months, that includes half-yearly ones. Should the first round come later, or the report warn of this?
+- Should a run begin with the abandoned bikes that a garage already has? For now it begins empty, so the report also gives the last month's missed trains.
 - Should riders notice a space that's freed while they walk down its aisle? For now they walk past it, and may call the aisle full. That only matters if some riders arrive while others come back, or at noon when the staff remove bikes.
 
 ## Rules that must always hold
@@ -13,6 +13,7 @@
 4. Nobody rides off on someone else's bike, and a bike is only collected once its owner is back.
 5. A sign is stale but never wrong: it shows the spaces that were free at its last refresh.
 6. The comparison is fair: every plan meets the same riders, a sign that tells nobody anything changes no result, and the same seed gives the same report.
+7. A report names just those of its rounds, other than `none`, that removed no bike in any run of any of its plans.
 
 ## Other rules
 - A run begins on a Monday, and a month is 28 days. A visit counts in the month of its train.
@@ -27,3 +28,4 @@
 - Staff work at noon. The first round is on the first day, and overdue bikes are removed every day. Staff know how long a bike has stood, but not whether it's abandoned.
 - A removed bike whose owner comes back counts in the month of its removal, even if the owner is only back after the run.
 - Plans that tie on missed trains are ranked by the fewest owners who lost a bike, and then by their order in the file. `none` is always a choice of signs and of rounds, and comes first.
+- The lines on rounds that removed no bike come after one empty line, in the file's order, one for each name. A line asks for more months only if a bike that's abandoned before noon on the first day would go after the run. That bike is tagged at the first round that's `tag_after_days` or more after that day, and goes `notice_days` later.

@@ -13,6 +13,11 @@ pub data Rounds {
 // The first round is on day 0.
 pub fn Rounds.is_due(self, day: Int) -> Bool { day % @every_days == 0 }
 
+// The day on which a bike goes that was abandoned before noon on day 0.
+pub fn Rounds.first_removal_day(self) -> Int {
+  @tag_after_days.round_up(@every_days) + @notice_days
+}
+
 pub fn tag_idle_bikes(edit garage: Garage, rounds: Rounds) {
   // Each tag gives all the notice that the manager asked for.
   claim before Garage.tag(_, _, notice) { notice == 24h * rounds.notice_days }

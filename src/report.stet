@@ -3,6 +3,7 @@ import printf
 import unicode
 import ./bikes { Rack }
 import ./calendar { days_per_month }
+import ./clearing { Rounds }
 import ./comparison { Score }
 import ./layout { AisleLayout }
 import ./simulation { AisleUse }
@@ -63,8 +64,40 @@ fn introduction(study: Study, series: Series, riders_per_month: Int) -> Text {
     """
 }
 
+fn quoted(name: Str) -> Text { "\"{printf.replace_control_chars(name)}\"" }
+
 fn describe(plan: Plan) -> Text {
-  printf.replace_control_chars("signs \"{plan.signs_name}\" with rounds \"{plan.rounds_name}\"")
+  "signs {quoted(plan.signs_name)} with rounds {quoted(plan.rounds_name)}"
+}
+
+// How many bikes one of a report's plans removed, in all of its runs.
+data Played { rounds_name: Text, removals: Int }
+
+// The file's rounds that were played and never removed a bike, in the file's order.
+fn fruitless_rounds(study: Study, plans: [Played]) -> List<Text> {
+  claim every name: Text {
+    result.has(name)
+      == (study.rounds.has(name)
+        and plans.any(plan => plan.rounds_name == name)
+        and not plans.any(plan => plan.rounds_name == name and plan.removals > 0))
+  }
+
+  played = Set.of(plans.map(plan => plan.rounds_name))
+  fruitful = Set.of(plans.filter(plan => plan.removals > 0).map(plan => plan.rounds_name))
+  study.rounds.keys().filter(name => played.has(name) and not fruitful.has(name))
+}
+
+// Both reports end with this, since rounds that removed no bike tie with "none" and look useless.
+fn warnings(study: Study, series: Series, plans: [Played]) -> Text {
+  lines = fruitless_rounds(study, plans).map(name => warning(name, study.rounds[name], series))
+  if lines.is_empty() { "" } else { "\n{lines.join("\n")}\n" }
+}
+
+fn warning(name: Str, rounds: Rounds, series: Series) -> Text {
+  line = "Rounds {quoted(name)} removed no bike."
+  month = rounds.first_removal_day() / days_per_month + 1
+  if month <= series.months { return line }
+  "{line} One abandoned on the first morning would go in month {month}, so raise --months."
 }
 
 // `scores` has the best plan first.
@@ -75,7 +108,12 @@ pub fn ranking(study: Study, series: Series, scores: [Score]) -> Text {
   ]
 
   if scores is [best, next, ..] { sections.push(verdict(best, next, series)) }
-  sections.join("\n")
+  played = scores.map(score => Played {
+    rounds_name: score.plan.rounds_name,
+    removals: score.total.removals,
+  })
+
+  sections.join("\n") + warnings(study, series, played)
 }
 
 fn score_cells(score: Score, series: Series) -> List<Cell> {
@@ -118,7 +156,9 @@ pub fn close_up(study: Study, series: Series, plan: Plan, trials: [Trial]) -> Te
     format_rows(aisle_rows),
   ]
 
+  removals = trials.sum(trial => trial.months.sum(month => month.removals))
   sections.join("\n")
+    + warnings(study, series, [Played { rounds_name: plan.rounds_name, removals }])
 }
 
 fn month_cells(month: Int, trials: [Trial]) -> List<Cell> {

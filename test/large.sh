@@ -40,3 +40,6 @@ END
 
 # The corridor takes 800,000 seconds, and the way to the platform loses every train.
 grep -qE '^none +slow +20\.0 +20\.0 +13333:' out
+
+# The second round tags the first bike on day 1,000,000, and it's due to go on day 2,000,000.
+tail -n 1 out | grep -q '^Rounds "slow" removed no bike\. .* in month 71429, '
