@@ -366,6 +366,40 @@ test "one plan's report says when the run was too short for its rounds" with sce
   )
 }
 
+test "half-yearly rounds remove their first bikes in month 8, and then get no line" with scenarios {
+  stdout = """
+    30 spaces, and 20 visits a month.
+    2 runs of 8 months from an empty garage, with seed 1.
+    Counts are means for a month of 28 days. Times are minutes:seconds.
+
+    The months under signs "none" with rounds "half-yearly".
+    The racks are counted at noon on each month's last Friday.
+
+            bikes    of them  missed  search  search  gave  despite    bikes      owner
+    month  inside  abandoned  trains  median     95%    up     room  removed  came back
+        1    20.0       20.0     0.0    0:12    0:16   0.0      0.0      0.0        0.0
+        2    30.0       30.0    10.0    0:20    0:32  10.0      0.0      0.0        0.0
+        3    30.0       30.0    20.0    0:32    0:32  20.0      0.0      0.0        0.0
+        4    30.0       30.0    20.0    0:32    0:32  20.0      0.0      0.0        0.0
+        5    30.0       30.0    20.0    0:32    0:32  20.0      0.0      0.0        0.0
+        6    30.0       30.0    20.0    0:32    0:32  20.0      0.0      0.0        0.0
+        7    30.0       30.0    20.0    0:32    0:32  20.0      0.0      0.0        0.0
+        8     9.0        9.0    11.0    0:32    0:32  11.0      0.0     30.0        0.0
+
+    The aisles at the last count: x is abandoned, # is in use and . is free.
+
+                                                      free   free  free
+    aisle  spaces                                    lower  upper  wide
+    A      xxxxxxxxxxxx............................   21.0      -     -
+
+    """
+  expect_report(
+    lone_rider([half_yearly, monthly]),
+    "--months 8 --runs 2 --rounds half-yearly",
+    stdout,
+  )
+}
+
 test "rounds that removed no bike get one line each, in the file's order" with scenarios {
   rounds = [
     `"slow": { "every_days": 7, "tag_after_days": 14, "notice_days": 14 }`,

@@ -195,6 +195,20 @@ test "a run agrees with the plain model" (
   for month in 0..2 { expect_same_month(trial, diary, month) }
 }
 
+type Days = Int where 0 <= it <= 400
+
+test "rounds keep to their days through a long run" (gap: Days, wait: Days, notice: Days) {
+  study = Study { garage: three_aisles, trains: [train("08:00")], riders: deserters }
+  rounds = Rounds { every_days: gap + 1, tag_after_days: wait, notice_days: notice }
+  months = 48
+  trial = Trial.play(study, plan_with(rounds), months, 1, 0)
+  diary = model.play(study, plan_with(rounds), months, 1, 0)
+  for month in 0..months { expect_same_month(trial, diary, month) }
+
+  // The month that a report's warning names is the one in which the first bike really goes.
+  expect trial.months.find_where(month => month.removals > 0) == rounds.first_removal_day() / 28
+}
+
 // These are 5 meters apart, so that walks take whole seconds and there are many dead heats.
 type Mark = Int where 0 <= it <= 5
 
