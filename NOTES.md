@@ -14,6 +14,7 @@
 5. A sign is stale but never wrong: it shows the spaces that were free at its last refresh.
 6. The comparison is fair: every plan meets the same riders, a sign that tells nobody anything changes no result, and the same seed gives the same report.
 7. A report names just those of its rounds, other than `none`, that removed no bike in any run of any of its plans.
+8. Staff make a round on the first day and every `every_days` after it, however long the run, and on no other day.
 
 ## Other rules
 - A run begins on a Monday, and a month is 28 days. A visit counts in the month of its train.
@@ -25,7 +26,7 @@
 - A full aisle costs the walk to its end and back. A rider never tries an aisle again that they've found full, or that a sign has shown as full for their bike.
 - A rider gives up on leaving a full aisle with their patience spent, or when no aisle is left to try.
 - Search time runs from the entrance until the rider reaches a space or gives up. Reaching the train just as it leaves is catching it.
-- Staff work at noon. The first round is on the first day, and overdue bikes are removed every day. Staff know how long a bike has stood, but not whether it's abandoned.
+- Staff work at noon, and overdue bikes are removed every day. Staff know how long a bike has stood, but not whether it's abandoned.
 - A removed bike whose owner comes back counts in the month of its removal, even if the owner is only back after the run.
 - Plans that tie on missed trains are ranked by the fewest owners who lost a bike, and then by their order in the file. `none` is always a choice of signs and of rounds, and comes first.
 - The lines on rounds that removed no bike come after one empty line, in the file's order, one for each name. A line asks for more months only if a bike that's abandoned before noon on the first day would go after the run. That bike is tagged at the first round that's `tag_after_days` or more after that day, and goes `notice_days` later.

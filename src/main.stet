@@ -10,7 +10,7 @@ import ./report
 import ./search { Search }
 import ./simulation { Simulation }
 import ./study { Mistake, Study, without }
-import ./trial { Months, Series }
+import ./trial { Months, Series, Trial }
 
 // Simulates months of mornings in a station's bicycle garage, and ranks the study's signs and
 // clearing rounds by the number of trains missed.
@@ -32,6 +32,7 @@ claim never uses Garage.park except [Search.step]
 claim never uses Garage.collect except [Simulation.run_next_event]
 claim never uses Garage.tag except [clearing.tag_idle_bikes]
 claim never uses clearing.tag_idle_bikes except [Simulation.send_staff]
+claim never uses Simulation.send_staff except [Trial.play]
 
 // With no clock or other port to draw on, the same file and options always give the same report.
 fn make_report(source: [u8], options: Options) -> Text uses nothing {

@@ -107,6 +107,8 @@ fn Simulation.schedule(edit self, at: Moment, take action: Action) {
 }
 
 pub fn Simulation.run_until(edit self, end: Moment) {
+  claim @garage.now == end
+
   while @events.peek() is some(event) and event.at <= end { @run_next_event() }
   @advance_to(end)
 }
@@ -184,7 +186,12 @@ fn Simulation.leave_bike(edit self, rider: Rider, place: Place, on_platform: Mom
 // Staff tag bikes only on the day of a round, but remove overdue ones every day. An owner who comes
 // back counts in the month of the removal, so the last months look no kinder than they are.
 pub fn Simulation.send_staff(edit self, rounds: Rounds, day: Int) {
-  claim before clearing.tag_idle_bikes(_, used) { used == rounds }
+  claim before clearing.tag_idle_bikes(garage, used) {
+    used == rounds and garage.now == (old @garage).now
+  }
+
+  // This doesn't call `is_due`, so that it would catch a slip there.
+  claim clearing.tag_idle_bikes.calls.size == if day % rounds.every_days == 0 { 1 } else { 0 }
 
   if rounds.is_due(day) { clearing.tag_idle_bikes(edit @garage, rounds) }
   for bike in clearing.remove_overdue_bikes(edit @garage) {

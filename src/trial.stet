@@ -45,6 +45,13 @@ fn Trial.play(study: Study, plan: Plan, months: Months, seed: Int, run: Int) -> 
   claim before Simulation.send_staff(_, rounds, _) { plan.rounds == rounds }
   claim before Simulation.new(_, signage, _, _) { signage == plan.signage }
 
+  // The staff come at noon on each day of the run, and are told which day it is.
+  claim Simulation.send_staff.calls.size == if plan.rounds is none { 0 } else { 28 * months }
+  claim before Simulation.send_staff(simulation, _, day) {
+    day == Simulation.send_staff.calls.size
+      and simulation.garage.now == Moment.epoch() + 24h * day + 12h
+  }
+
   days = months * days_per_month
 
   // Riders for a train just after midnight arrive the day before, so they're drawn this far ahead.
@@ -60,6 +67,7 @@ fn Trial.play(study: Study, plan: Plan, months: Months, seed: Int, run: Int) -> 
     invariant simulation.riders == fresh.riders_within(days_drawn)
     invariant simulation.riders_lost() == 0
     invariant every rider in simulation.riders { Int(rider.bike.id) <= crowd.last_id }
+    invariant Simulation.send_staff.calls.size == if plan.rounds is none { 0 } else { day }
 
     midnight = start_of_day(day + 1)
     while days_drawn < days and start_of_day(days_drawn) - lead < midnight {
