@@ -1,10 +1,7 @@
 # Notes
 
 ## Open questions
-- The spec gives no figures for how riders behave. The defaults in README.md and the times below are guesses. Are there counts from a real station to set them by?
-- It doesn't say what a rider does who finds no space. Here they give up, park in a street that never fills, and may still catch their train. Wherever the street is quicker than the racks, a full garage can look good. At the default `street_seconds` that happens once the aisles are some 200 meters from the entrance and the stairs. Should the street cost more, or count as a missed train?
-- Should a run begin with the abandoned bikes that a garage already has? For now it begins empty, so the report also gives the last month's missed trains.
-- Should riders notice a space that's freed while they walk down its aisle? For now they walk past it, and may call the aisle full. That only matters if some riders arrive while others come back, or at noon when the staff remove bikes.
+None.
 
 ## Rules that must always hold
 1. The bikes in the garage always equal arrivals minus departures and removals, and a bike stands in one space at most.
@@ -17,14 +14,16 @@
 8. Staff make a round on the first day and every `every_days` after it, however long the run, and on no other day.
 
 ## Other rules
-- A run begins on a Monday, and a month is 28 days. A visit counts in the month of its train.
+- The defaults in README.md and the times below are guesses, since there are no real counts.
+- A run begins on a Monday, with an empty garage, and a month is 28 days. A visit counts in the month of its train.
 - Commuters and cargo bikes come from Monday to Friday, and are back 7 to 11 hours after their train. Half of the weekend parkers leave on Friday and half on Saturday, and they're back on Sunday or Monday, 7 to 11 hours after their train's time of day but by 23:59. A long trip lasts its days and 7 to 11 hours more.
 - Each visit is drawn afresh, so riders don't learn from one day to the next. Values near the middle of a range are the likeliest.
 - Only cargo bikes may use wide bays. Each kind of rack is spread evenly along its aisle.
 - People walk at 1.25 meters a second, and never block each other. Parking takes 20 seconds in a lower rack, 40 in an upper one and 30 in a wide bay.
 - Riders know which kinds of rack each aisle has. After any usual aisle, they try the one that's the least out of their way to the stairs, and head for its first suitable space that's free as they enter. If someone else reaches it first, they head for the next one further in. A dead heat goes to the rider who was drawn first, whatever the plan.
+- Riders walk past a space that's freed while they're in its aisle, and may call the aisle full.
 - A full aisle costs the walk to its end and back. A rider never tries an aisle again that they've found full, or that a sign has shown as full for their bike.
-- A rider gives up on leaving a full aisle with their patience spent, or when no aisle is left to try.
+- A rider gives up on leaving a full aisle with their patience spent, or when no aisle is left to try. They park in the street, which never fills, and may still catch their train.
 - Search time runs from the entrance until the rider reaches a space or gives up. Reaching the train just as it leaves is catching it.
 - Staff work at noon, and overdue bikes are removed every day. Staff know how long a bike has stood, but not whether it's abandoned.
 - A removed bike whose owner comes back counts in the month of its removal, even if the owner is only back after the run.

@@ -581,3 +581,39 @@ test "either report ends by naming just those of its rounds that removed no bike
     }
   })
 }
+
+// The racks are full after a week, and riders have a quarter of an hour for their train.
+fn small_garage() -> Text {
+  lone_rider([])
+    .replace(`"lower": 30`, `"lower": 5`)
+    .replace(`"min": 300, "max": 300`, `"min": 900, "max": 900`)
+}
+
+test "a rider who parks in the street may still catch their train" with scenarios {
+  stdout = """
+    5 spaces, and 20 visits a month.
+    2 runs of 1 month from an empty garage, with seed 1.
+    Counts are means for a month of 28 days. Times are minutes:seconds.
+
+                   missed  in last  search  search  gave  despite    bikes      owner
+    signs  rounds  trains    month  median     95%    up     room  removed  came back
+    none   none       0.0      0.0    0:32    0:32  15.0      0.0      0.0        0.0
+
+    """
+  expect_report(small_garage(), "--months 1 --runs 2", stdout)
+}
+
+test "a street that takes longer than riders have costs them their train" with scenarios {
+  study = small_garage().replace(`"aisles"`, `"street_seconds": 901, "aisles"`)
+  stdout = """
+    5 spaces, and 20 visits a month.
+    2 runs of 1 month from an empty garage, with seed 1.
+    Counts are means for a month of 28 days. Times are minutes:seconds.
+
+                   missed  in last  search  search  gave  despite    bikes      owner
+    signs  rounds  trains    month  median     95%    up     room  removed  came back
+    none   none      15.0     15.0    0:32    0:32  15.0      0.0      0.0        0.0
+
+    """
+  expect_report(study, "--months 1 --runs 2", stdout)
+}

@@ -54,6 +54,19 @@ test "riders are counted for a train on either side of midnight" {
   expect one_month(deserters, none, each("00:00", "23:59")).riders == 20
 }
 
+test "a street that takes longer than anyone has makes all who give up miss their train" (
+  early_seconds: Range,
+  seed: Int,
+) {
+  // With no spaces and no way to walk, everyone gives up at once and only the street takes time.
+  street_seconds = Amount.of(early_seconds.max + 1) else return
+  aisle = AisleLayout { name: "A", at_meters: 0, length_meters: 0 }
+  garage = Layout { aisles: [aisle], platform_seconds: 0, street_seconds }
+  study = Study { garage, trains: [train("08:00")], riders: Mix { ..deserters, early_seconds } }
+  tally = Trial.play(study, plan_with(none), 1, seed, 0).months[0]
+  expect (tally.gave_up, tally.missed_trains) == (20, 20)
+}
+
 type Few = Int where 0 <= it <= 3
 
 test "in any garage and under any plan, each rider's search ends and is counted once" (
