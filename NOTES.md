@@ -28,4 +28,4 @@ None.
 - Staff work at noon, and overdue bikes are removed every day. Staff know how long a bike has stood, but not whether it's abandoned.
 - A removed bike whose owner comes back counts in the month of its removal, even if the owner is only back after the run.
 - Plans that tie on missed trains are ranked by the fewest owners who lost a bike, and then by their order in the file. `none` is always a choice of signs and of rounds, and comes first.
-- The lines on rounds that removed no bike come after one empty line, in the file's order, one for each name. A line asks for more months only if a bike that's abandoned before noon on the first day would go after the run. That bike is tagged at the first round that's `tag_after_days` or more after that day, and goes `notice_days` later.
+- The lines on rounds that removed no bike come after one empty line, in the file's order, one for each name. A line asks for more months only if a bike that's abandoned before noon on the first day would go after the run. That bike is tagged at the first round that's `tag_after_days` or more after that day, and goes `notice_days` later. Its month is given even if it's beyond the 100,000 that `--months` allows.
