@@ -1,10 +1,10 @@
 # Notes
 
 ## Open questions
-None.
+- Should the backlog always go before a rider's bike? It's there before any rider, yet with `days` of 0 it only begins to stand at the first midnight, and riders for a train just after midnight park before that. We go by `days`, so under a limit such a rider's bike goes first, and the first of the backlog may go later than a warning says.
 
 ## Rules that must always hold
-1. The bikes in the garage always equal arrivals minus departures and removals, and a bike stands in one space at most.
+1. The bikes in the garage always equal the backlog that it began with, plus arrivals, minus departures and removals, and a bike stands in one space at most.
 2. A bike only takes a free space that fits it and that its rider can reach.
 3. No bike is removed before its tag's full notice period has passed.
 4. Nobody rides off on someone else's bike, and a bike is only collected once its owner is back.
@@ -12,10 +12,11 @@ None.
 6. The comparison is fair: every plan meets the same riders, a sign that tells nobody anything changes no result, and the same seed gives the same report.
 7. A report names just those of its rounds, other than `none`, that removed no bike in any run of any of its plans.
 8. Staff make a round on the first day and every `every_days` after it, however long the run, and on no other day.
+9. Staff never remove more than the limit in a day, and leave an overdue bike only when they've reached it. They never take one while an overdue bike that has stood longer stays.
 
 ## Other rules
 - The defaults in README.md and the times below are guesses, since there are no real counts.
-- A run begins on a Monday, with an empty garage, and a month is 28 days. A visit counts in the month of its train.
+- A run begins on a Monday, with only the backlog in the garage, and a month is 28 days. A visit counts in the month of its train.
 - Commuters and cargo bikes come from Monday to Friday, and are back 7 to 11 hours after their train. Half of the weekend parkers leave on Friday and half on Saturday, and they're back on Sunday or Monday, 7 to 11 hours after their train's time of day but by 23:59. A long trip lasts its days and 7 to 11 hours more.
 - Each visit is drawn afresh, so riders don't learn from one day to the next. Values near the middle of a range are the likeliest.
 - Only cargo bikes may use wide bays. Each kind of rack is spread evenly along its aisle.
@@ -25,7 +26,9 @@ None.
 - A full aisle costs the walk to its end and back. A rider never tries an aisle again that they've found full, or that a sign has shown as full for their bike.
 - A rider gives up on leaving a full aisle with their patience spent, or when no aisle is left to try. They park in the street, which never fills, and may still catch their train.
 - Search time runs from the entrance until the rider reaches a space or gives up. Reaching the train just as it leaves is catching it.
-- Staff work at noon, and overdue bikes are removed every day. Staff know how long a bike has stood, but not whether it's abandoned.
+- The backlog's bikes in wide bays are cargo bikes. Like every whole number in the file, `days` and `removals_per_day` are at most a million.
+- Staff work at noon, and remove overdue bikes every day, weekends too. They tag first, so a bike with no notice can go at once. Staff know how long a bike has stood, but not whether it's abandoned.
 - A removed bike whose owner comes back counts in the month of its removal, even if the owner is only back after the run.
 - Plans that tie on missed trains are ranked by the fewest owners who lost a bike, and then by their order in the file. `none` is always a choice of signs and of rounds, and comes first.
-- The lines on rounds that removed no bike come after one empty line, in the file's order, one for each name. A line asks for more months only if a bike that's abandoned before noon on the first day would go after the run. That bike is tagged at the first round that's `tag_after_days` or more after that day, and goes `notice_days` later. Its month is given even if it's beyond the 100,000 that `--months` allows.
+- `bikes tagged` counts a tag in the month in which it's given. A round doesn't tag a bike that has one already.
+- The lines on rounds that removed no bike come after one empty line, in the file's order, one for each name. A line asks for more months only if the backlog's oldest bike would go after the run, or with no backlog, one that's abandoned before noon on the first day. That bike is tagged at the first round by which it has stood for `tag_after_days`, and goes `notice_days` later. Its month is given even if it's beyond the 100,000 that `--months` allows.
