@@ -18,7 +18,8 @@ pub fn Rounds.first_removal_day(self) -> Int {
   @tag_after_days.round_up(@every_days) + @notice_days
 }
 
-pub fn tag_idle_bikes(edit garage: Garage, rounds: Rounds) {
+// Returns how many tags were given.
+pub fn tag_idle_bikes(edit garage: Garage, rounds: Rounds) -> Int {
   // Each tag gives all the notice that the manager asked for.
   claim before Garage.tag(_, _, notice) { notice == 24h * rounds.notice_days }
 
@@ -30,12 +31,15 @@ pub fn tag_idle_bikes(edit garage: Garage, rounds: Rounds) {
 
   claim every id: BikeId { garage.holds(id) == (old garage).holds(id) }
 
+  var tags = 0
   for place in garage.places() {
     parked = garage.space(place).parked else continue
     if garage.now - parked.since >= one_day * rounds.tag_after_days {
-      garage.tag(place, one_day * rounds.notice_days)
+      if garage.tag(place, one_day * rounds.notice_days) { tags += 1 }
     }
   }
+
+  tags
 }
 
 pub fn remove_overdue_bikes(edit garage: Garage) -> List<Bike> {

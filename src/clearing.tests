@@ -14,7 +14,7 @@ test "a round tags only the bikes that have stood long enough, and they go after
   expect garage.park(Place { aisle: 0, space: 0 }, Bike { id: BikeId(2) })
 
   garage.advance_to(start_of_day(10))
-  tag_idle_bikes(edit garage, weekly)
+  expect tag_idle_bikes(edit garage, weekly) == 1
   garage.advance_to(start_of_day(13) - 1s)
   expect remove_overdue_bikes(edit garage).is_empty()
   garage.advance_to(start_of_day(13))

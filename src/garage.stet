@@ -221,8 +221,9 @@ pub fn Garage.collect(edit self, place: Place, id: BikeId) -> Bool {
   true
 }
 
-// Staff tag the bike in this space, unless it has a tag already.
-pub fn Garage.tag(edit self, place: Place, notice: Duration) {
+// Staff tag the bike in this space, unless it has a tag already. Returns whether they did.
+pub fn Garage.tag(edit self, place: Place, notice: Duration) -> Bool {
+  claim result == (parked_at(old self, place) is some(parked) and parked.tag is none)
   claim if parked_at(old self, place) is some(parked) and parked.tag is none {
     parked_at(self, place)?.tag == Tag { attached: @now, notice }
   }
@@ -231,9 +232,10 @@ pub fn Garage.tag(edit self, place: Place, notice: Duration) {
     other == place or parked_at(self, other) == parked_at(old self, other)
   }
 
-  parked = @space(place).parked else return
-  if parked.tag is not none { return }
+  parked = @space(place).parked else return false
+  if parked.tag is not none { return false }
   @aisles[place.aisle].put(place.space, Parked { ..parked, tag: Tag { attached: @now, notice } })
+  true
 }
 
 // Staff take away the bike in this space if its notice has run out. Returns the bike that they

@@ -46,9 +46,9 @@ test "a bike can be removed only once its whole notice has passed" {
   garage.advance_to(garage.now + 1000h)
   expect garage.remove_if_overdue(place(0)) is none
 
-  garage.tag(place(0), 48h)
+  expect garage.tag(place(0), 48h)
   garage.advance_to(garage.now + 48h - 1us)
-  garage.tag(place(0), 0s)  // A second tag changes nothing.
+  expect not garage.tag(place(0), 0s)  // A second tag changes nothing.
   expect garage.remove_if_overdue(place(0)) is none
 
   garage.advance_to(garage.now + 1us)
@@ -60,7 +60,7 @@ test "a bike can be removed only once its whole notice has passed" {
 test "a tag leaves with its bike, and doesn't pass to the next one in that space" {
   var garage = small_garage()
   expect garage.park(place(0), bike(1))
-  garage.tag(place(0), 48h)
+  expect garage.tag(place(0), 48h)
   expect garage.collect(place(0), BikeId(1))
   expect garage.park(place(0), bike(2))
   garage.advance_to(garage.now + 49h)

@@ -76,12 +76,12 @@ test "plans are ranked by missed trains" with scenarios {
     3 runs of 2 months from an empty garage, with seed 1.
     Counts are means for a month of 28 days. Times are minutes:seconds.
 
-                   missed  in last  search  search  gave  despite    bikes      owner
-    signs  rounds  trains    month  median     95%    up     room  removed  came back
-    door   weekly    11.5     12.0    0:00    0:16  11.5      0.0      7.5        0.0
-    none   weekly    15.5     16.0    0:40    0:40  11.5      0.0      7.5        0.0
-    door   none      19.0     20.0    0:00    0:00  19.0      0.0      0.0        0.0
-    none   none      19.5     20.0    0:40    0:40  19.0      0.0      0.0        0.0
+                   missed  in last  search  search  gave  despite   bikes    bikes      owner
+    signs  rounds  trains    month  median     95%    up     room  tagged  removed  came back
+    door   weekly    11.5     12.0    0:00    0:16  11.5      0.0     7.5      7.5        0.0
+    none   weekly    15.5     16.0    0:40    0:40  11.5      0.0     7.5      7.5        0.0
+    door   none      19.0     20.0    0:00    0:00  19.0      0.0     0.0      0.0        0.0
+    none   none      19.5     20.0    0:40    0:40  19.0      0.0     0.0      0.0        0.0
 
     First: signs "door" with rounds "weekly".
     Next: signs "none" with rounds "weekly".
@@ -102,10 +102,10 @@ test "one plan is shown month by month" with scenarios {
     The months under signs "none" with rounds "weekly".
     The racks are counted at noon on each month's last Friday.
 
-            bikes    of them  missed  search  search  gave  despite    bikes      owner
-    month  inside  abandoned  trains  median     95%    up     room  removed  came back
-        1     2.0        2.0    15.0    0:40    0:40  11.0      0.0      7.0        0.0
-        2     2.0        2.0    16.0    0:40    0:40  12.0      0.0      8.0        0.0
+            bikes    of them  missed  search  search  gave  despite   bikes    bikes      owner
+    month  inside  abandoned  trains  median     95%    up     room  tagged  removed  came back
+        1     2.0        2.0    15.0    0:40    0:40  11.0      0.0     7.0      7.0        0.0
+        2     2.0        2.0    16.0    0:40    0:40  12.0      0.0     8.0      8.0        0.0
 
     The aisles at the last count: x is abandoned, # is in use and . is free.
 
@@ -133,6 +133,7 @@ fn Modeled.new(study: Study, plan: Plan, seed: Int) -> Modeled {
 fn Modeled.during(self, months: [Int]) -> Diary {
   Diary {
     visits: @diaries.flat_map(diary => diary.visits.filter(visit => months.has(visit.month))),
+    taggings: @diaries.flat_map(diary => diary.taggings.filter(tag => months.has(tag.month))),
     removals: @diaries.flat_map(diary => diary.removals.filter(gone => months.has(gone.month))),
     counted: @diaries.flat_map(diary => diary.counted.filter(space => months.has(space.month))),
   }
@@ -151,7 +152,7 @@ fn last_columns(diary: Diary, months: Int) -> Text {
 
   gave_up = diary.visits.count(visit => visit.gave_up)
   despite_room = diary.visits.count(visit => visit.despite_room)
-  totals = [gave_up, despite_room, diary.removals.size, came_back(diary)]
+  totals = [gave_up, despite_room, diary.taggings.size, diary.removals.size, came_back(diary)]
   (times + totals.map(total => mean(total, months * runs))).join(" ")
 }
 
@@ -241,9 +242,9 @@ test "a study with no spaces, riders or choices gets one row, and no verdict" wi
     8 runs of 6 months from an empty garage, with seed 1.
     Counts are means for a month of 28 days. Times are minutes:seconds.
 
-                   missed  in last  search  search  gave  despite    bikes      owner
-    signs  rounds  trains    month  median     95%    up     room  removed  came back
-    none   none       0.0      0.0       -       -   0.0      0.0      0.0        0.0
+                   missed  in last  search  search  gave  despite   bikes    bikes      owner
+    signs  rounds  trains    month  median     95%    up     room  tagged  removed  came back
+    none   none       0.0      0.0       -       -   0.0      0.0     0.0      0.0        0.0
 
     """
   with_tool(() => { expect run_command("bare") == CommandResult { stdout } })
@@ -315,11 +316,11 @@ test "the ranking says when the run was too short for some rounds" with scenario
     2 runs of 6 months from an empty garage, with seed 1.
     Counts are means for a month of 28 days. Times are minutes:seconds.
 
-                        missed  in last  search  search  gave  despite    bikes      owner
-    signs  rounds       trains    month  median     95%    up     room  removed  came back
-    none   monthly         5.0      5.0    0:15    0:32   5.0      0.0     11.0        0.0
-    none   none           15.0     20.0    0:32    0:32  15.0      0.0      0.0        0.0
-    none   half-yearly    15.0     20.0    0:32    0:32  15.0      0.0      0.0        0.0
+                        missed  in last  search  search  gave  despite   bikes    bikes      owner
+    signs  rounds       trains    month  median     95%    up     room  tagged  removed  came back
+    none   monthly         5.0      5.0    0:15    0:32   5.0      0.0    11.0     11.0        0.0
+    none   none           15.0     20.0    0:32    0:32  15.0      0.0     0.0      0.0        0.0
+    none   half-yearly    15.0     20.0    0:32    0:32  15.0      0.0     0.0      0.0        0.0
 
     First: signs "none" with rounds "monthly".
     Next: signs "none" with rounds "none".
@@ -340,15 +341,15 @@ test "one plan's report says when the run was too short for its rounds" with sce
     The months under signs "none" with rounds "half-yearly".
     The racks are counted at noon on each month's last Friday.
 
-            bikes    of them  missed  search  search  gave  despite    bikes      owner
-    month  inside  abandoned  trains  median     95%    up     room  removed  came back
-        1    20.0       20.0     0.0    0:12    0:16   0.0      0.0      0.0        0.0
-        2    30.0       30.0    10.0    0:20    0:32  10.0      0.0      0.0        0.0
-        3    30.0       30.0    20.0    0:32    0:32  20.0      0.0      0.0        0.0
-        4    30.0       30.0    20.0    0:32    0:32  20.0      0.0      0.0        0.0
-        5    30.0       30.0    20.0    0:32    0:32  20.0      0.0      0.0        0.0
-        6    30.0       30.0    20.0    0:32    0:32  20.0      0.0      0.0        0.0
-        7    30.0       30.0    20.0    0:32    0:32  20.0      0.0      0.0        0.0
+            bikes    of them  missed  search  search  gave  despite   bikes    bikes      owner
+    month  inside  abandoned  trains  median     95%    up     room  tagged  removed  came back
+        1    20.0       20.0     0.0    0:12    0:16   0.0      0.0     0.0      0.0        0.0
+        2    30.0       30.0    10.0    0:20    0:32  10.0      0.0     0.0      0.0        0.0
+        3    30.0       30.0    20.0    0:32    0:32  20.0      0.0     0.0      0.0        0.0
+        4    30.0       30.0    20.0    0:32    0:32  20.0      0.0     0.0      0.0        0.0
+        5    30.0       30.0    20.0    0:32    0:32  20.0      0.0     0.0      0.0        0.0
+        6    30.0       30.0    20.0    0:32    0:32  20.0      0.0     0.0      0.0        0.0
+        7    30.0       30.0    20.0    0:32    0:32  20.0      0.0    30.0      0.0        0.0
 
     The aisles at the last count: x is abandoned, # is in use and . is free.
 
@@ -375,16 +376,16 @@ test "half-yearly rounds remove their first bikes in month 8, and then get no li
     The months under signs "none" with rounds "half-yearly".
     The racks are counted at noon on each month's last Friday.
 
-            bikes    of them  missed  search  search  gave  despite    bikes      owner
-    month  inside  abandoned  trains  median     95%    up     room  removed  came back
-        1    20.0       20.0     0.0    0:12    0:16   0.0      0.0      0.0        0.0
-        2    30.0       30.0    10.0    0:20    0:32  10.0      0.0      0.0        0.0
-        3    30.0       30.0    20.0    0:32    0:32  20.0      0.0      0.0        0.0
-        4    30.0       30.0    20.0    0:32    0:32  20.0      0.0      0.0        0.0
-        5    30.0       30.0    20.0    0:32    0:32  20.0      0.0      0.0        0.0
-        6    30.0       30.0    20.0    0:32    0:32  20.0      0.0      0.0        0.0
-        7    30.0       30.0    20.0    0:32    0:32  20.0      0.0      0.0        0.0
-        8     9.0        9.0    11.0    0:32    0:32  11.0      0.0     30.0        0.0
+            bikes    of them  missed  search  search  gave  despite   bikes    bikes      owner
+    month  inside  abandoned  trains  median     95%    up     room  tagged  removed  came back
+        1    20.0       20.0     0.0    0:12    0:16   0.0      0.0     0.0      0.0        0.0
+        2    30.0       30.0    10.0    0:20    0:32  10.0      0.0     0.0      0.0        0.0
+        3    30.0       30.0    20.0    0:32    0:32  20.0      0.0     0.0      0.0        0.0
+        4    30.0       30.0    20.0    0:32    0:32  20.0      0.0     0.0      0.0        0.0
+        5    30.0       30.0    20.0    0:32    0:32  20.0      0.0     0.0      0.0        0.0
+        6    30.0       30.0    20.0    0:32    0:32  20.0      0.0     0.0      0.0        0.0
+        7    30.0       30.0    20.0    0:32    0:32  20.0      0.0    30.0      0.0        0.0
+        8     9.0        9.0    11.0    0:32    0:32  11.0      0.0     0.0     30.0        0.0
 
     The aisles at the last count: x is abandoned, # is in use and . is free.
 
@@ -413,18 +414,18 @@ test "rounds that removed no bike get one line each, in the file's order" with s
     2 runs of 1 month from an empty garage, with seed 1.
     Counts are means for a month of 28 days. Times are minutes:seconds.
 
-                            missed  in last  search  search  gave  despite    bikes      owner
-    signs     rounds        trains    month  median     95%    up     room  removed  came back
-    none      none             0.0      0.0    0:12    0:16   0.0      0.0      0.0        0.0
-    none      slow             0.0      0.0    0:12    0:16   0.0      0.0      0.0        0.0
-    none      just-in-time     0.0      0.0    0:12    0:16   0.0      0.0      1.0        0.0
-    none      at-once          0.0      0.0    0:12    0:16   0.0      0.0      0.0        0.0
-    none      late             0.0      0.0    0:12    0:16   0.0      0.0      0.0        0.0
-    entrance  none             0.0      0.0    0:12    0:16   0.0      0.0      0.0        0.0
-    entrance  slow             0.0      0.0    0:12    0:16   0.0      0.0      0.0        0.0
-    entrance  just-in-time     0.0      0.0    0:12    0:16   0.0      0.0      1.0        0.0
-    entrance  at-once          0.0      0.0    0:12    0:16   0.0      0.0      0.0        0.0
-    entrance  late             0.0      0.0    0:12    0:16   0.0      0.0      0.0        0.0
+                            missed  in last  search  search  gave  despite   bikes    bikes      owner
+    signs     rounds        trains    month  median     95%    up     room  tagged  removed  came back
+    none      none             0.0      0.0    0:12    0:16   0.0      0.0     0.0      0.0        0.0
+    none      slow             0.0      0.0    0:12    0:16   0.0      0.0     6.0      0.0        0.0
+    none      just-in-time     0.0      0.0    0:12    0:16   0.0      0.0     6.0      1.0        0.0
+    none      at-once          0.0      0.0    0:12    0:16   0.0      0.0     1.0      0.0        0.0
+    none      late             0.0      0.0    0:12    0:16   0.0      0.0     0.0      0.0        0.0
+    entrance  none             0.0      0.0    0:12    0:16   0.0      0.0     0.0      0.0        0.0
+    entrance  slow             0.0      0.0    0:12    0:16   0.0      0.0     6.0      0.0        0.0
+    entrance  just-in-time     0.0      0.0    0:12    0:16   0.0      0.0     6.0      1.0        0.0
+    entrance  at-once          0.0      0.0    0:12    0:16   0.0      0.0     1.0      0.0        0.0
+    entrance  late             0.0      0.0    0:12    0:16   0.0      0.0     0.0      0.0        0.0
 
     First: signs "none" with rounds "none".
     Next: signs "none" with rounds "slow".
@@ -447,11 +448,11 @@ test "rounds that had the time but found no bike to remove don't ask for more mo
     2 runs of 1 month from an empty garage, with seed 1.
     Counts are means for a month of 28 days. Times are minutes:seconds.
 
-                        missed  in last  search  search  gave  despite    bikes      owner
-    signs  rounds       trains    month  median     95%    up     room  removed  came back
-    none   none            0.0      0.0    0:08    0:08   0.0      0.0      0.0        0.0
-    none   weekly          0.0      0.0    0:08    0:08   0.0      0.0      0.0        0.0
-    none   half-yearly     0.0      0.0    0:08    0:08   0.0      0.0      0.0        0.0
+                        missed  in last  search  search  gave  despite   bikes    bikes      owner
+    signs  rounds       trains    month  median     95%    up     room  tagged  removed  came back
+    none   none            0.0      0.0    0:08    0:08   0.0      0.0     0.0      0.0        0.0
+    none   weekly          0.0      0.0    0:08    0:08   0.0      0.0     0.0      0.0        0.0
+    none   half-yearly     0.0      0.0    0:08    0:08   0.0      0.0     0.0      0.0        0.0
 
     First: signs "none" with rounds "none".
     Next: signs "none" with rounds "weekly".
@@ -473,10 +474,10 @@ test "a report says nothing of rounds that it didn't play" with scenarios {
     The months under signs "entrance" with rounds "none".
     The racks are counted at noon on each month's last Friday.
 
-            bikes    of them  missed  search  search  gave  despite    bikes      owner
-    month  inside  abandoned  trains  median     95%    up     room  removed  came back
-        1    20.0       20.0     0.0    0:12    0:16   0.0      0.0      0.0        0.0
-        2    30.0       30.0    10.0    0:00    0:20  10.0      0.0      0.0        0.0
+            bikes    of them  missed  search  search  gave  despite   bikes    bikes      owner
+    month  inside  abandoned  trains  median     95%    up     room  tagged  removed  came back
+        1    20.0       20.0     0.0    0:12    0:16   0.0      0.0     0.0      0.0        0.0
+        2    30.0       30.0    10.0    0:00    0:20  10.0      0.0     0.0      0.0        0.0
 
     The aisles at the last count: x is abandoned, # is in use and . is free.
 
@@ -595,9 +596,9 @@ test "a rider who parks in the street may still catch their train" with scenario
     2 runs of 1 month from an empty garage, with seed 1.
     Counts are means for a month of 28 days. Times are minutes:seconds.
 
-                   missed  in last  search  search  gave  despite    bikes      owner
-    signs  rounds  trains    month  median     95%    up     room  removed  came back
-    none   none       0.0      0.0    0:32    0:32  15.0      0.0      0.0        0.0
+                   missed  in last  search  search  gave  despite   bikes    bikes      owner
+    signs  rounds  trains    month  median     95%    up     room  tagged  removed  came back
+    none   none       0.0      0.0    0:32    0:32  15.0      0.0     0.0      0.0        0.0
 
     """
   expect_report(small_garage(), "--months 1 --runs 2", stdout)
@@ -610,9 +611,9 @@ test "a street that takes longer than riders have costs them their train" with s
     2 runs of 1 month from an empty garage, with seed 1.
     Counts are means for a month of 28 days. Times are minutes:seconds.
 
-                   missed  in last  search  search  gave  despite    bikes      owner
-    signs  rounds  trains    month  median     95%    up     room  removed  came back
-    none   none      15.0     15.0    0:32    0:32  15.0      0.0      0.0        0.0
+                   missed  in last  search  search  gave  despite   bikes    bikes      owner
+    signs  rounds  trains    month  median     95%    up     room  tagged  removed  came back
+    none   none      15.0     15.0    0:32    0:32  15.0      0.0     0.0      0.0        0.0
 
     """
   expect_report(study, "--months 1 --runs 2", stdout)

@@ -9,6 +9,7 @@ import ./signs { Signage }
 import ./study { Plan, Study }
 
 pub data Visit { month: Int, seconds: Int, missed_train: Bool, gave_up: Bool, despite_room: Bool }
+pub data Tagging { month: Int }
 pub data Removal { month: Int, owner_came_back: Bool }
 pub type Use = free | in_use | abandoned
 pub data Counted { month: Int, aisle: Int, rack: Rack, use: Use }
@@ -16,6 +17,7 @@ pub data Counted { month: Int, aisle: Int, rack: Rack, use: Use }
 // All that happened in a run, with nothing added up.
 pub data Diary {
   visits: List<Visit> = [],
+  taggings: List<Tagging> = [],
   removals: List<Removal> = [],
   counted: List<Counted> = [],
 }
@@ -226,7 +228,11 @@ fn Model.clear(edit self, rounds: Rounds, day: Int, noon: Moment) {
     if spot.stay() is none { continue }
     edit stay = spot.stays[spot.stays.size - 1]
     is_idle = stay.from + 24h * rounds.tag_after_days <= noon
-    if day % rounds.every_days == 0 and is_idle and stay.tagged is none { stay.tagged = noon }
+    if day % rounds.every_days == 0 and is_idle and stay.tagged is none {
+      stay.tagged = noon
+      @diary.taggings.push(Tagging { month: day / 28 })
+    }
+
     if stay.tagged is some(tagged) and tagged + 24h * rounds.notice_days <= noon {
       stay.until = noon
       @diary.removals.push(Removal {

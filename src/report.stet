@@ -47,6 +47,7 @@ fn tally_cells(tally: Tally, months: Int) -> List<Cell> {
     figure("search", "95%", search_time(tally, 95)),
     figure("gave", "up", mean(tally.gave_up, months)),
     figure("despite", "room", mean(tally.gave_up_needlessly, months)),
+    figure("bikes", "tagged", mean(tally.tags, months)),
     figure("bikes", "removed", mean(tally.removals, months)),
     figure("owner", "came back", mean(tally.owners_came_back, months)),
   ]

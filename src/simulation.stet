@@ -193,10 +193,15 @@ pub fn Simulation.send_staff(edit self, rounds: Rounds, day: Int) {
   // This doesn't call `is_due`, so that it would catch a slip there.
   claim clearing.tag_idle_bikes.calls.size == if day % rounds.every_days == 0 { 1 } else { 0 }
 
-  if rounds.is_due(day) { clearing.tag_idle_bikes(edit @garage, rounds) }
+  month = month_of(@garage.now)
+  if rounds.is_due(day) {
+    tags = clearing.tag_idle_bikes(edit @garage, rounds)
+    @months[month].record_tags(tags)
+  }
+
   for bike in clearing.remove_overdue_bikes(edit @garage) {
     was_abandoned = @abandoned.swap_remove(bike.id)
-    @months[month_of(@garage.now)].record_removal(owner_comes_back: not was_abandoned)
+    @months[month].record_removal(owner_comes_back: not was_abandoned)
   }
 }
 

@@ -139,6 +139,7 @@ fn expect_same_month(trial: Trial, diary: Diary, month: Int) {
     expect tally.search_seconds(percent) == model.percentile(visits, percent)
   }
 
+  expect tally.tags == diary.taggings.count(tagging => tagging.month == month)
   removals = diary.removals.filter(removal => removal.month == month)
   expect tally.removals == removals.size
   expect tally.owners_came_back == removals.count(removal => removal.owner_came_back)
