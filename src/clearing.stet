@@ -8,6 +8,7 @@ pub data Rounds {
   every_days: PositiveAmount,
   tag_after_days: Amount,  // how long a bike has to have stood to get a tag
   notice_days: Amount,
+  removals_per_day: PositiveAmount? = none,
 }
 
 // The first round is on day 0.
@@ -42,11 +43,25 @@ pub fn tag_idle_bikes(edit garage: Garage, rounds: Rounds) -> Int {
   tags
 }
 
-pub fn remove_overdue_bikes(edit garage: Garage) -> List<Bike> {
+// The overdue bikes, with those that have stood longest first. Ties go by their places.
+fn removal_queue(garage: Garage) -> List<Place> {
+  garage.places()
+    .filter(place => garage.space(place).has_overdue_bike(garage.now))
+    .sorted_by(place => (standing_since(garage, place), place.aisle, place.space))
+}
+
+fn standing_since(garage: Garage, place: Place) -> Moment {
+  garage.space(place).parked?.since else panic("the space holds a bike")
+}
+
+// One day's removals.
+pub fn remove_overdue_bikes(edit garage: Garage, rounds: Rounds) -> List<Bike> {
   claim garage.removals == (old garage).removals + result.size
   claim every id: BikeId {
     if garage.holds(id) { (old garage).holds(id) }
   }
 
-  garage.places().filter_map(place => garage.remove_if_overdue(place))
+  var queue = removal_queue(garage)
+  if rounds.removals_per_day is some(limit) { queue.truncate(limit) }
+  queue.filter_map(place => garage.remove_if_overdue(place))
 }

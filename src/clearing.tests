@@ -16,9 +16,52 @@ test "a round tags only the bikes that have stood long enough, and they go after
   garage.advance_to(start_of_day(10))
   expect tag_idle_bikes(edit garage, weekly) == 1
   garage.advance_to(start_of_day(13) - 1s)
-  expect remove_overdue_bikes(edit garage).is_empty()
+  expect remove_overdue_bikes(edit garage, weekly).is_empty()
   garage.advance_to(start_of_day(13))
-  expect remove_overdue_bikes(edit garage) == [Bike { id: BikeId(1) }]
+  expect remove_overdue_bikes(edit garage, weekly) == [Bike { id: BikeId(1) }]
   garage.advance_to(start_of_day(100_000))
-  expect remove_overdue_bikes(edit garage).is_empty()
+  expect remove_overdue_bikes(edit garage, weekly).is_empty()
+}
+
+const handcart = Rounds { every_days: 1, tag_after_days: 0, notice_days: 0, removals_per_day: 2 }
+
+// Each aisle's spaces are lower, lower, upper and wide. A bike's number is its aisle and its space.
+fn garage_with(arrivals: [List<Int>]) -> Garage {
+  aisle = AisleLayout { name: "A", at_meters: 0, length_meters: 10, lower: 2, upper: 1, wide: 1 }
+  var garage = Garage([aisle, aisle], start_of_day(0))
+  for at_once in arrivals {
+    for number in at_once {
+      place = Place { aisle: number / 10, space: number % 10 }
+      expect garage.park(place, Bike { id: BikeId(number), is_cargo: place.space == 3 })
+    }
+
+    garage.advance_to(garage.now + 1ms)
+  }
+
+  _ = tag_idle_bikes(edit garage, handcart)
+  garage
+}
+
+fn cart_away(edit garage: Garage) -> List<Int> {
+  remove_overdue_bikes(edit garage, handcart).map(bike => Int(bike.id))
+}
+
+test "under a limit, the bikes that have stood longest go first, and ties go by their places" {
+  var garage = garage_with([[13], [10, 3, 2, 11, 1], [0]])
+  for load in [[13, 1], [2, 3], [10, 11]] { expect cart_away(edit garage) == load }
+  expect cart_away(edit garage) == [0]
+  expect cart_away(edit garage).is_empty()
+}
+
+test "an overdue bike that has to wait keeps its space and its tag, and can still be collected" {
+  var garage = garage_with([[0, 1, 2]])
+  last = Place { aisle: 0, space: 2 }
+  waiting = garage.space(last)
+  expect cart_away(edit garage) == [0, 1]
+  garage.advance_to(start_of_day(1))
+  expect tag_idle_bikes(edit garage, handcart) == 0
+  expect garage.space(last) == waiting
+
+  expect garage.collect(last, BikeId(2))
+  expect cart_away(edit garage).is_empty()
 }

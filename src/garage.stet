@@ -8,6 +8,10 @@ pub data Parked { bike: Bike, since: Moment, tag: Tag? = none }
 pub data Space { rack: Rack, depth_cm: Int, parked: Parked? = none }
 pub data Place { aisle: Int, space: Int }
 
+pub fn Space.has_overdue_bike(self, now: Moment) -> Bool {
+  @parked?.tag is some(tag) and now - tag.attached >= tag.notice
+}
+
 pub type Aisle {
   pub readonly spaces: List<Space>,  // from the corridor to the dead end
   pub readonly free: RackCounts,
@@ -249,8 +253,7 @@ pub fn Garage.remove_if_overdue(edit self, place: Place) -> Bike? {
   }
 
   parked = try @space(place).parked
-  tag = try parked.tag
-  if @now - tag.attached < tag.notice { return none }
+  if not @space(place).has_overdue_bike(@now) { return none }
   @aisles[place.aisle].put(place.space, none)
   @removals += 1
   parked.bike

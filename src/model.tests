@@ -232,15 +232,31 @@ fn Model.clear(edit self, rounds: Rounds, day: Int, noon: Moment) {
       stay.tagged = noon
       @diary.taggings.push(Tagging { month: day / 28 })
     }
+  }
 
-    if stay.tagged is some(tagged) and tagged + 24h * rounds.notice_days <= noon {
-      stay.until = noon
-      @diary.removals.push(Removal {
-        month: day / 28,
-        owner_came_back: stay.rider.returns is not none,
-      })
+  var removed = 0
+  while removed != rounds.removals_per_day and @next_to_go(rounds, noon) is some(at) {
+    owner_came_back = @spots[at].stay()?.rider.returns is not none
+    @diary.removals.push(Removal { month: day / 28, owner_came_back })
+    @spots[at].end_stay(noon)
+    removed += 1
+  }
+}
+
+fn Stay.is_overdue(self, rounds: Rounds, noon: Moment) -> Bool {
+  @tagged is some(tagged) and tagged + 24h * rounds.notice_days <= noon
+}
+
+fn Model.next_to_go(self, rounds: Rounds, noon: Moment) -> Int? {
+  var turns = List<(Moment, Int, Int, Int, Int)>()
+  for at, spot in @spots {
+    if spot.stay() is some(stay) and stay.is_overdue(rounds, noon) {
+      kind = try [Rack.lower, Rack.upper, Rack.wide].find(spot.rack)
+      turns.push((stay.from, spot.aisle, spot.depth_cm, kind, at))
     }
   }
+
+  (try turns.sorted().first()).4
 }
 
 // The month, counted from 1, in which a bike that's abandoned on the first morning would go.

@@ -199,7 +199,7 @@ pub fn Simulation.send_staff(edit self, rounds: Rounds, day: Int) {
     @months[month].record_tags(tags)
   }
 
-  for bike in clearing.remove_overdue_bikes(edit @garage) {
+  for bike in clearing.remove_overdue_bikes(edit @garage, rounds) {
     was_abandoned = @abandoned.swap_remove(bike.id)
     @months[month].record_removal(owner_comes_back: not was_abandoned)
   }

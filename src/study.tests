@@ -33,6 +33,13 @@ test "a bad value is refused with its place in the file" {
   expect mistake_after("weekly", "monthly") == `"rounds.*, line 50": appears twice`
 }
 
+test "a limit on removals is 1 or more, and there's none unless the file gives one" {
+  expect Study.parse(station).rounds["weekly"].removals_per_day is none
+  expect mistake_after(`"every_days": 7`, `"every_days": 7, "removals_per_day": 1`) == "no mistake"
+  expect mistake_after(`"every_days": 7`, `"every_days": 7, "removals_per_day": 0`)
+    == `"rounds.*.removals_per_day, line 49": must be 1 to 1000000`
+}
+
 test "names have to be clear" {
   expect mistake_after(`"B"`, `"A"`) == `two aisles are named "A"`
   expect mistake_after(each("weekly", "halfway"), "none")

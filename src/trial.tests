@@ -50,6 +50,13 @@ test "an owner loses their bike only by staying away beyond the notice" {
   expect one_month(emigrants, rounds).owners_came_back == 4
 }
 
+test "staff don't save up the removals that they had no use for" {
+  // Three bikes are tagged on day 7 and are overdue on day 26, which leaves two days to take them.
+  rounds = Rounds { every_days: 7, tag_after_days: 5, notice_days: 19, removals_per_day: 1 }
+  tally = one_month(deserters, rounds)
+  expect (tally.tags, tally.removals) == (3, 2)
+}
+
 test "riders are counted for a train on either side of midnight" {
   expect one_month(deserters, none, each("00:00", "23:59")).riders == 20
 }
@@ -156,6 +163,7 @@ fn expect_same_month(trial: Trial, diary: Diary, month: Int) {
 }
 
 type Meters = Int where 0 <= it <= 40
+type Limit = Int where 1 <= it <= 3
 
 // These riders get in each other's way, and have little time or patience to spare.
 const rush = Mix {
@@ -176,6 +184,7 @@ test "a run agrees with the plain model" (
   signs: [(Meters, List<Few>?)?; 3],
   refresh: u8,
   days: (Few, Few, Few)?,
+  limit: Limit?,
   runs_at_night: Bool,
   seed: Int,
 ) {
@@ -193,6 +202,7 @@ test "a run agrees with the plain model" (
     every_days: gap + 1,
     tag_after_days,
     notice_days,
+    removals_per_day: limit,
   })
 
   plan = plan_with(rounds, Signage { positions, refresh_seconds: Int(refresh) + 1 })
