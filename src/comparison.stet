@@ -1,12 +1,14 @@
 // Plays every plan, and ranks them.
+import ./simulation { Leftovers }
 import ./study { Plan, Study }
 import ./tally { Tally }
 import ./trial { Series }
 
 pub data Score {
   plan: Plan,
-  total: Tally,       // of all months and runs
-  last_month: Tally,  // of all runs
+  total: Tally,          // of all months and runs
+  last_month: Tally,     // of all runs
+  leftovers: Leftovers,  // at the end of all runs
   missed_by_run: List<Int>,
 }
 
@@ -21,6 +23,7 @@ fn Score.new(study: Study, plan: Plan, series: Series) -> Score {
     plan,
     total: Tally.total(runs),
     last_month: Tally.total(trials.map(trial => trial.months[series.months - 1])),
+    leftovers: Leftovers.total(trials.map(trial => trial.leftovers[series.months - 1])),
     missed_by_run: runs.map(run => run.missed_trains),
   }
 }

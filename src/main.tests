@@ -618,3 +618,71 @@ test "a street that takes longer than riders have costs them their train" with s
     """
   expect_report(study, "--months 1 --runs 2", stdout)
 }
+
+// Nothing about these riders is left to chance, and none of them abandons a bike.
+fn steady_riders(commuters: Int, early_seconds: Int = 120) -> Text {
+  """
+    "trains": [\{ "leaves": "08:00" }],
+    "riders": \{
+      "commuters_per_weekday": {commuters},
+      "cannot_lift_percent": 0,
+      "follow_signs_percent": 100,
+      "usual_aisle_percent": 0,
+      "never_return_percent": 0,
+      "long_trip_percent": 0,
+      "early_seconds": \{ "min": {early_seconds}, "max": {early_seconds} },
+      "patience_seconds": \{ "min": 200, "max": 200 }
+    }
+    """
+}
+
+// `others` are the study's fields besides its garage and its rounds.
+fn study_of(aisles: [Str], rounds: [Str], others: Str) -> Text {
+  garage = "\"garage\": \{ \"aisles\": [{aisles.join(", ")}] }"
+  "\{ {garage}, \"rounds\": \{ {rounds.join(", ")} }, {others} }"
+}
+
+const forty_spaces = `{ "name": "A", "at_meters": 10, "length_meters": 20, "lower": 40 }`
+
+// Three riders come each workday, and are away for six days.
+fn travelers_study() -> Text {
+  rounds = [
+    `"all": { "every_days": 1, "tag_after_days": 2, "notice_days": 2 }`,
+    `"one": { "every_days": 1, "tag_after_days": 2, "notice_days": 2, "removals_per_day": 1 }`,
+  ]
+
+  trips = `"long_trip_percent": 100, "long_trip_days": { "min": 6, "max": 6 }`
+  study_of([forty_spaces], rounds, steady_riders(3, 180).replace(`"long_trip_percent": 0`, trips))
+}
+
+test "a limit leaves overdue bikes waiting, and spares the owners who are back in time"
+    with scenarios {
+  stdout = """
+    40 spaces, and 60 visits a month.
+    2 runs of 2 months from an empty garage, with seed 1.
+    Counts are means for a month of 28 days. Times are minutes:seconds.
+
+                   missed  in last  search  search  gave  despite   bikes    bikes      owner  overdue
+    signs  rounds  trains    month  median     95%    up     room  tagged  removed  came back  waiting
+    none   none       0.0      0.0    0:11    0:14   0.0      0.0     0.0      0.0        0.0      0.0
+    none   one        0.0      0.0    0:11    0:14   0.0      0.0    60.0     26.0       26.0      6.0
+    none   all        0.0      0.0    0:11    0:14   0.0      0.0    60.0     57.0       57.0      0.0
+
+    First: signs "none" with rounds "none".
+    Next: signs "none" with rounds "one".
+    Run by run on missed trains, the first won 0, lost 0 and tied 2.
+
+    """
+  expect_report(travelers_study(), "--months 2 --runs 2", stdout)
+}
+
+test "the months show overdue bikes if any rounds in the file have a limit" with scenarios {
+  (rounds, waiting) = each(("one", "6.0"), ("all", "0.0"), ("none", "0.0"))
+  with_tool(() => {
+    scenarios.write_file("study", travelers_study())
+    printed = run_command("study --months 2 --runs 2 --rounds {rounds}").stdout
+    lines = printed.lines()
+    expect lines[7].ends_with("owner  overdue") and lines[8].ends_with("came back  waiting")
+    expect lines[9..11].all(line => line.ends_with(" {waiting}"))
+  })
+}

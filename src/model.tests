@@ -14,12 +14,16 @@ pub data Removal { month: Int, owner_came_back: Bool }
 pub type Use = free | in_use | abandoned
 pub data Counted { month: Int, aisle: Int, rack: Rack, use: Use }
 
+// A bike that's still there as staff finish on a month's last day.
+pub data Remaining { month: Int, is_overdue: Bool }
+
 // All that happened in a run, with nothing added up.
 pub data Diary {
   visits: List<Visit> = [],
   taggings: List<Tagging> = [],
   removals: List<Removal> = [],
   counted: List<Counted> = [],
+  remaining: List<Remaining> = [],
 }
 
 data Stay { rider: Rider, from: Moment, until: Moment? = none, tagged: Moment? = none }
@@ -73,6 +77,7 @@ pub fn play(study: Study, plan: Plan, months: Int, seed: Int, run: Int) -> Diary
     is_last_friday = day % 7 == 4 and (day + 7) / 28 > day / 28
     if is_last_friday { model.count_racks(day / 28) }
     if plan.rounds is some(rounds) { model.clear(rounds, day, noon) }
+    if day % 28 == 27 { model.note_remaining(plan.rounds, day / 28, noon) }
     model.play_until(noon + 12h)
   }
 
@@ -220,6 +225,13 @@ fn Model.count_racks(edit self, month: Int) {
     }
 
     @diary.counted.push(Counted { month, aisle: spot.aisle, rack: spot.rack, use })
+  }
+}
+
+fn Model.note_remaining(edit self, rounds: Rounds?, month: Int, noon: Moment) {
+  for stay in @spots.filter_map(spot => spot.stay()) {
+    is_overdue = rounds is some(played) and stay.is_overdue(played, noon)
+    @diary.remaining.push(Remaining { month, is_overdue })
   }
 }
 

@@ -6,7 +6,7 @@ import ./calendar { days_per_month }
 import ./clearing { Rounds }
 import ./comparison { Score }
 import ./layout { AisleLayout }
-import ./simulation { AisleUse }
+import ./simulation { AisleUse, Leftovers }
 import ./study { Plan, Study }
 import ./tally { Tally }
 import ./trial { Series, Trial }
@@ -52,6 +52,15 @@ fn tally_cells(tally: Tally, months: Int) -> List<Cell> {
     figure("owner", "came back", mean(tally.owners_came_back, months)),
   ]
 }
+
+fn overdue_cell(leftovers: Leftovers, runs: Int) -> Cell {
+  figure("overdue", "waiting", mean(leftovers.overdue, runs))
+}
+
+// Which of the columns that only some studies have are in this one's reports.
+data Extras { has_limit: Bool }
+
+fn Extras.new(study: Study) -> Extras { Extras { has_limit: study.has_limit() } }
 
 fn introduction(study: Study, series: Series, riders_per_month: Int) -> Text {
   spaces = study.garage.aisles.sum(aisle => aisle.spaces()).with_noun("space", "spaces")
@@ -103,9 +112,10 @@ fn warning(name: Str, rounds: Rounds, series: Series) -> Text {
 
 // `scores` has the best plan first.
 pub fn ranking(study: Study, series: Series, scores: [Score]) -> Text {
+  extras = Extras(study)
   var sections: List<Text> = [
     introduction(study, series, scores[0].last_month.riders / series.runs),
-    format_rows(scores.map(score => score_cells(score, series))),
+    format_rows(scores.map(score => score_cells(score, series, extras))),
   ]
 
   if scores is [best, next, ..] { sections.push(verdict(best, next, series)) }
@@ -117,16 +127,18 @@ pub fn ranking(study: Study, series: Series, scores: [Score]) -> Text {
   sections.join("\n") + warnings(study, series, played)
 }
 
-fn score_cells(score: Score, series: Series) -> List<Cell> {
+fn score_cells(score: Score, series: Series, extras: Extras) -> List<Cell> {
   months = series.months * series.runs
-  cells: List<Cell> = [
+  var cells: List<Cell> = [
     label("signs", score.plan.signs_name),
     label("rounds", score.plan.rounds_name),
     figure("missed", "trains", mean(score.total.missed_trains, months)),
     figure("in last", "month", mean(score.last_month.missed_trains, series.runs)),
   ]
 
-  cells + tally_cells(score.total, months)
+  cells += tally_cells(score.total, months)
+  if extras.has_limit { cells.push(overdue_cell(score.leftovers, series.runs)) }
+  cells
 }
 
 fn verdict(best: Score, next: Score, series: Series) -> Text {
@@ -144,6 +156,7 @@ fn verdict(best: Score, next: Score, series: Series) -> Text {
 pub fn close_up(study: Study, series: Series, plan: Plan, trials: [Trial]) -> Text {
   proved require every trial in trials { trial.plan == plan }
 
+  extras = Extras(study)
   aisles = study.garage.aisles
   aisle_rows = List.filled_by(aisles.size, index => {
     aisle_cells(aisles[index], trials.map(trial => trial.censuses[series.months - 1].aisles[index]))
@@ -152,7 +165,7 @@ pub fn close_up(study: Study, series: Series, plan: Plan, trials: [Trial]) -> Te
   sections: List<Text> = [
     introduction(study, series, trials[0].months[0].riders),
     "The months under {describe(plan)}.\nThe racks are counted at noon on each month's last Friday.\n",
-    format_rows(List.filled_by(series.months, month => month_cells(month, trials))),
+    format_rows(List.filled_by(series.months, month => month_cells(month, trials, extras))),
     "The aisles at the last count: x is abandoned, # is in use and . is free.\n",
     format_rows(aisle_rows),
   ]
@@ -162,10 +175,11 @@ pub fn close_up(study: Study, series: Series, plan: Plan, trials: [Trial]) -> Te
     + warnings(study, series, [Played { rounds_name: plan.rounds_name, removals }])
 }
 
-fn month_cells(month: Int, trials: [Trial]) -> List<Cell> {
+fn month_cells(month: Int, trials: [Trial], extras: Extras) -> List<Cell> {
   tally = Tally.total(trials.map(trial => trial.months[month]))
   aisles = trials.flat_map(trial => trial.censuses[month].aisles)
-  cells: List<Cell> = [
+  leftovers = Leftovers.total(trials.map(trial => trial.leftovers[month]))
+  var cells: List<Cell> = [
     figure("", "month", "{month + 1}"),
     figure(
       "bikes",
@@ -176,7 +190,9 @@ fn month_cells(month: Int, trials: [Trial]) -> List<Cell> {
     figure("missed", "trains", mean(tally.missed_trains, trials.size)),
   ]
 
-  cells + tally_cells(tally, trials.size)
+  cells += tally_cells(tally, trials.size)
+  if extras.has_limit { cells.push(overdue_cell(leftovers, trials.size)) }
+  cells
 }
 
 fn aisle_cells(aisle: AisleLayout, runs: [AisleUse]) -> List<Cell> {

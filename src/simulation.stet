@@ -221,3 +221,16 @@ pub fn Simulation.census(self) -> Census {
 
   Census { aisles }
 }
+
+// The work that staff still have to do.
+pub data Leftovers { overdue: Int }
+
+pub fn Leftovers.total(runs: [Leftovers]) -> Leftovers {
+  Leftovers { overdue: runs.sum(run => run.overdue) }
+}
+
+pub fn Simulation.leftovers(self) -> Leftovers {
+  overdue =
+    @garage.aisles.sum(aisle => aisle.spaces.count(space => space.has_overdue_bike(@garage.now)))
+  Leftovers { overdue }
+}

@@ -3,7 +3,7 @@ import parallel
 import ./calendar { days_per_month, start_of_day }
 import ./layout { PositiveAmount }
 import ./riders { Crowd, Rider }
-import ./simulation { Census, Simulation }
+import ./simulation { Census, Leftovers, Simulation }
 import ./study { Plan, Study }
 import ./tally { Tally }
 
@@ -16,6 +16,7 @@ pub data Series { months: Months, runs: PositiveAmount, seed: Int }
 pub data Trial {
   months: List<Tally>,
   censuses: List<Census>,
+  leftovers: List<Leftovers>,  // as staff finish on each month's last day
   plan: ProofOnly<Plan>,
   riders: ProofOnly<List<Rider>>,
 }
@@ -60,6 +61,7 @@ fn Trial.play(study: Study, plan: Plan, months: Months, seed: Int, run: Int) -> 
   spec fresh = crowd
   var days_drawn = 0
   var censuses = List<Census>()
+  var leftovers = List<Leftovers>()
   var simulation = Simulation(study.garage, plan.signage, start_of_day(0) - lead, months)
   for day in 0..days {
     invariant day <= days_drawn <= days
@@ -91,9 +93,16 @@ fn Trial.play(study: Study, plan: Plan, months: Months, seed: Int, run: Int) -> 
     simulation.run_until(start_of_day(day) + 12h)
     if day % days_per_month == census_day { censuses.push(simulation.census()) }
     if plan.rounds is some(rounds) { simulation.send_staff(rounds, day) }
+    if (day + 1) % days_per_month == 0 { leftovers.push(simulation.leftovers()) }
     simulation.run_until(midnight)
   }
 
   simulation.finish()
-  Trial { months: simulation.months, censuses, plan: proof_only(plan), riders: simulation.riders }
+  Trial {
+    months: simulation.months,
+    censuses,
+    leftovers,
+    plan: proof_only(plan),
+    riders: simulation.riders,
+  }
 }

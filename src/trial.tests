@@ -151,6 +151,9 @@ fn expect_same_month(trial: Trial, diary: Diary, month: Int) {
   expect tally.removals == removals.size
   expect tally.owners_came_back == removals.count(removal => removal.owner_came_back)
 
+  remaining = diary.remaining.filter(bike => bike.month == month)
+  expect trial.leftovers[month].overdue == remaining.count(bike => bike.is_overdue)
+
   for index, aisle in trial.censuses[month].aisles {
     spaces = diary.counted.filter(space => space.month == month and space.aisle == index)
     expect aisle.in_use == spaces.count(space => space.use == :in_use)
