@@ -9,6 +9,9 @@ pub table Rack | parking_time: Duration {
 
 pub type BikeId = distinct Int
 
+// Riders' bikes are numbered upward, and the backlog's downward from -1.
+pub fn is_in_backlog(id: BikeId) -> Bool { Int(id) < 0 }
+
 // All that the garage knows of a bike. That leaves out whether its owner will ever come back.
 pub data Bike { id: BikeId, is_cargo: Bool = false, rider_can_lift: Bool = true }
 

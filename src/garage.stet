@@ -1,7 +1,8 @@
 // Which bike stands in which space. Only this module can change that, so its claims hold whatever
 // riders and staff try.
 import ./bikes { Bike, BikeId, Rack, RackCounts }
-import ./layout { AisleLayout }
+import ./calendar { start_of_day }
+import ./layout { Abandoned, AisleLayout }
 
 pub data Tag { attached: Moment, notice: Duration }
 pub data Parked { bike: Bike, since: Moment, tag: Tag? = none }
@@ -28,12 +29,14 @@ pub data Snapshot { taken: Moment, aisles: List<Aisle> }
 pub type Garage {
   pub readonly aisles: List<Aisle>,
   pub readonly now: Moment,
+  pub readonly backlog: Int = 0,  // the bikes that it began with
   pub readonly arrivals: Int = 0,
   pub readonly departures: Int = 0,
   pub readonly removals: Int = 0,
   pub readonly past: ProofOnly<List<Snapshot>>,
 }
-  claim @aisles.sum(aisle => count_bikes(aisle.spaces)) == @arrivals - @departures - @removals
+  claim @aisles.sum(aisle => count_bikes(aisle.spaces))
+    == @backlog + @arrivals - @departures - @removals
 
   // A bike stands in one space at most.
   claim every place: Place {
@@ -158,11 +161,36 @@ fn Aisle.put(edit self, index: Int, parked: Parked?) {
   @spaces[index].parked = parked
 }
 
+// Each aisle needs the spaces for its abandoned bikes.
 pub fn Garage.new(aisles: [AisleLayout], now: Moment) -> Garage {
   claim every moment: Moment { aisles_at(result.past, moment) == result.aisles }
 
   empty = aisles.map(layout => Aisle(layout))
-  Garage { aisles: empty, now, past: proof_only([Snapshot { taken: now, aisles: empty }]) }
+  var garage = Garage {
+    aisles: empty,
+    now,
+    past: proof_only([Snapshot { taken: now, aisles: [] }]),
+  }
+
+  for aisle, layout in aisles {
+    for rack in Rack.all { garage.add_backlog(aisle, rack, layout.abandoned) }
+  }
+
+  garage.past = proof_only([Snapshot { taken: now, aisles: garage.aisles }])
+  garage
+}
+
+// Fills the aisle's spaces of this kind from the corridor inward.
+fn Garage.add_backlog(edit self, aisle: Int, rack: Rack, abandoned: Abandoned) {
+  var space = 0
+  for _ in 0..abandoned.racks().count(rack) {
+    bike = Bike { id: BikeId(-1 - @backlog), is_cargo: rack == :wide }
+    ahead =
+      @aisles[aisle].spaces[space..].find_where(next => next.rack == rack and next.parked is none)
+    space += ahead else panic("the study was checked for room")
+    @aisles[aisle].put(space, Parked { bike, since: start_of_day(-abandoned.days) })
+    @backlog += 1
+  }
 }
 
 pub fn Garage.advance_to(edit self, now: Moment) {

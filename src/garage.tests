@@ -66,3 +66,31 @@ test "a tag leaves with its bike, and doesn't pass to the next one in that space
   garage.advance_to(garage.now + 49h)
   expect garage.remove_if_overdue(place(0)) is none
 }
+
+test "a backlog takes the spaces of each kind that are nearest the corridor" {
+  abandoned = Abandoned { lower: 1, upper: 2, wide: 1, days: 3 }
+  aisle = AisleLayout {
+    name: "A",
+    at_meters: 0,
+    length_meters: 6,
+    lower: 2,
+    upper: 3,
+    wide: 1,
+    abandoned,
+  }
+
+  // The clock may start early, for the riders of a train just after midnight.
+  garage = Garage([aisle, aisle], Moment.epoch() - each(0s, 5m))
+  expect (garage.backlog, garage.arrivals) == (8, 0)
+  for filled in garage.aisles {
+    expect filled.spaces
+        .filter(space => space.parked is not none)
+        .map(space => (space.rack, space.depth_cm))
+      == [(:upper, 200), (:lower, 300), (:upper, 400), (:wide, 600)]
+    expect filled.free == RackCounts { lower: 1, upper: 1 }
+  }
+
+  for parked in garage.places().filter_map(at => garage.space(at).parked) {
+    expect parked.since == Moment.epoch() - 72h and parked.tag is none
+  }
+}

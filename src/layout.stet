@@ -5,6 +5,18 @@ import ./bikes { RackCounts }
 pub type Amount = Int where 0 <= it <= 1_000_000
 pub type PositiveAmount = Int where 1 <= it <= 1_000_000
 
+// The bikes that are in an aisle before any rider, and that nobody comes back for.
+pub data Abandoned {
+  lower: Amount = 0,
+  upper: Amount = 0,
+  wide: Amount = 0,
+  days: Amount = 0,  // how long they've stood at the start of day 0
+}
+
+pub fn Abandoned.racks(self) -> RackCounts {
+  RackCounts { lower: @lower, upper: @upper, wide: @wide }
+}
+
 pub data AisleLayout {
   name: Text,
   at_meters: Amount,  // how far along the corridor it opens
@@ -12,6 +24,7 @@ pub data AisleLayout {
   lower: Amount = 0,
   upper: Amount = 0,
   wide: Amount = 0,
+  abandoned: Abandoned = Abandoned {},
 }
 
 pub fn AisleLayout.racks(self) -> RackCounts {

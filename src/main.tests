@@ -686,3 +686,22 @@ test "the months show overdue bikes if any rounds in the file have a limit" with
     expect lines[9..11].all(line => line.ends_with(" {waiting}"))
   })
 }
+
+test "more abandoned bikes than spaces, or a limit of none, is bad input" with scenarios {
+  cellar = `{ "name": "Cellar", "at_meters": 20, "length_meters": 20, "lower": 40, "upper": 10, "abandoned": { "upper": 11 } }`
+  van = `"van": { "every_days": 7, "tag_after_days": 14, "notice_days": 7, "removals_per_day": 4 }`
+  with_tool(() => {
+    scenarios.write_file("overfull", study_of([forty_spaces, cellar], [van], steady_riders(6)))
+    expect run_command("overfull") == CommandResult {
+      exit_code: 2,
+      stderr: "garage: aisle \"Cellar\" has more abandoned bikes than upper spaces: 11 for 10\n",
+    }
+
+    no_hands = van.replace(`day": 4`, `day": 0`)
+    scenarios.write_file("idle", study_of([forty_spaces], [no_hands], steady_riders(6)))
+    expect run_command("idle") == CommandResult {
+      exit_code: 2,
+      stderr: "garage: \"rounds.*.removals_per_day\": must be 1 to 1000000\n",
+    }
+  })
+}

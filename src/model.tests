@@ -26,17 +26,22 @@ pub data Diary {
   remaining: List<Remaining> = [],
 }
 
-data Stay { rider: Rider, from: Moment, until: Moment? = none, tagged: Moment? = none }
+// A bike of the backlog has no rider.
+data Stay { rider: Rider?, from: Moment, until: Moment? = none, tagged: Moment? = none }
 data Spot { aisle: Int, rack: Rack, depth_cm: Int, stays: List<Stay> = [] }
+
+fn Stay.is_abandoned(self) -> Bool { @rider?.returns is none }
 
 fn Spot.stay(self) -> Stay? {
   stay = try @stays.last()
   if stay.until is none { stay } else { none }
 }
 
-// A refresh comes before anything else that happens at its moment.
+// A refresh comes before anything else that happens at its moment, but never before the backlog.
 fn Spot.was_free(self, refresh: Moment) -> Bool {
-  not @stays.any(stay => stay.from < refresh and (stay.until else refresh) >= refresh)
+  not @stays.any(
+    stay => (stay.rider is none or stay.from < refresh) and (stay.until else refresh) >= refresh
+  )
 }
 
 fn Spot.suits(self, rider: Rider) -> Bool {
@@ -87,13 +92,18 @@ pub fn play(study: Study, plan: Plan, months: Int, seed: Int, run: Int) -> Diary
 fn spots_of(layout: Layout) -> List<Spot> {
   var spots = List<Spot>()
   for aisle, shape in layout.aisles {
-    for (rack, count) in [
-      (Rack.lower, shape.lower),
-      (Rack.upper, shape.upper),
-      (Rack.wide, shape.wide),
+    for (rack, count, abandoned) in [
+      (Rack.lower, shape.lower, shape.abandoned.lower),
+      (Rack.upper, shape.upper, shape.abandoned.upper),
+      (Rack.wide, shape.wide, shape.abandoned.wide),
     ] {
       for number in 1..=count {
-        spots.push(Spot { aisle, rack, depth_cm: 100 * shape.length_meters * number / count })
+        var spot = Spot { aisle, rack, depth_cm: 100 * shape.length_meters * number / count }
+        if number <= abandoned {
+          spot.stays.push(Stay { rider: none, from: Moment.epoch() - 24h * shape.abandoned.days })
+        }
+
+        spots.push(spot)
       }
     }
   }
@@ -221,7 +231,7 @@ fn Model.count_racks(edit self, month: Int) {
   for spot in @spots {
     use: Use = match spot.stay() {
       none => :free
-      some(stay) => if stay.rider.returns is none { :abandoned } else { :in_use }
+      some(stay) => if stay.is_abandoned() { :abandoned } else { :in_use }
     }
 
     @diary.counted.push(Counted { month, aisle: spot.aisle, rack: spot.rack, use })
@@ -248,7 +258,7 @@ fn Model.clear(edit self, rounds: Rounds, day: Int, noon: Moment) {
 
   var removed = 0
   while removed != rounds.removals_per_day and @next_to_go(rounds, noon) is some(at) {
-    owner_came_back = @spots[at].stay()?.rider.returns is not none
+    owner_came_back = @spots[at].stay() is some(stay) and not stay.is_abandoned()
     @diary.removals.push(Removal { month: day / 28, owner_came_back })
     @spots[at].end_stay(noon)
     removed += 1

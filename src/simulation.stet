@@ -1,5 +1,5 @@
 // Plays out what everyone does in one garage, in order of time.
-import ./bikes { BikeId, RackCounts }
+import ./bikes { BikeId, RackCounts, is_in_backlog }
 import ./calendar { month_of }
 import ./clearing { Rounds }
 import ./garage { Garage, Place }
@@ -32,7 +32,7 @@ pub type Simulation {
   pub readonly riders: ProofOnly<List<Rider>> = proof_only([]),  // all who have been added
   layout: Layout,
   signs: Signs,
-  abandoned: Set<BikeId> = Set(),  // those that are still in the garage
+  abandoned: Set<BikeId> = Set(),  // those that riders left, and that are still in the garage
   events: Heap<Event> = Heap(),
 }
   // A sign is stale but never wrong.
@@ -41,10 +41,14 @@ pub type Simulation {
   claim every method except [add_rider] { @riders == old @riders }
   claim every event in @events.items() { is_called_for(event, @riders) }
 
-  // Each bike has one rider, who isn't searching twice at once, or after it has been parked.
+  // The backlog's bikes have no rider, so nobody comes back for them.
+  claim every rider in @riders { not is_in_backlog(rider.bike.id) }
+
+  // Each other bike has one rider, who isn't searching twice at once, or after it has been parked.
   claim every id: BikeId { @riders.count(rider => rider.bike.id == id) <= 1 }
   claim every id: BikeId {
-    times_present(@events.items(), @garage, id) <= @riders.count(rider => rider.bike.id == id)
+    is_in_backlog(id)
+      or times_present(@events.items(), @garage, id) <= @riders.count(rider => rider.bike.id == id)
   }
 
   // The tallies that the reports print agree with the garage's own counts.
@@ -88,6 +92,7 @@ pub fn Simulation.new(layout: Layout, signage: Signage, start: Moment, months: S
 
 // The rider's arrival mustn't be in the past.
 pub fn Simulation.add_rider(edit self, rider: Rider) {
+  proved require not is_in_backlog(rider.bike.id)
   proved require every other in @riders { other.bike.id != rider.bike.id }
   claim @riders == old @riders + [rider]
 
@@ -200,7 +205,7 @@ pub fn Simulation.send_staff(edit self, rounds: Rounds, day: Int) {
   }
 
   for bike in clearing.remove_overdue_bikes(edit @garage, rounds) {
-    was_abandoned = @abandoned.swap_remove(bike.id)
+    was_abandoned = is_in_backlog(bike.id) or @abandoned.swap_remove(bike.id)
     @months[month].record_removal(owner_comes_back: not was_abandoned)
   }
 }
@@ -209,13 +214,16 @@ pub data AisleUse { in_use: Int, abandoned: Int, free: RackCounts }
 pub data Census { aisles: List<AisleUse> }
 
 pub fn Simulation.census(self) -> Census {
-  // The bikes that are counted are those that were parked, and not yet collected or removed.
+  // The bikes that are counted are the backlog and those that were parked, less those that
+  // were collected or removed.
   claim result.aisles.sum(aisle => aisle.in_use + aisle.abandoned)
-    == @months.sum(month => month.riders - month.gave_up - month.removals) - @garage.departures
+    == @garage.backlog
+      + @months.sum(month => month.riders - month.gave_up - month.removals)
+      - @garage.departures
 
   aisles = @garage.aisles.map(aisle => {
     ids = aisle.spaces.filter_map(space => space.parked?.bike.id)
-    abandoned = ids.count(id => @abandoned.has(id))
+    abandoned = ids.count(id => is_in_backlog(id) or @abandoned.has(id))
     AisleUse { in_use: ids.size - abandoned, abandoned, free: aisle.free }
   })
 

@@ -1,5 +1,6 @@
 // The manager's file: a garage, the people who use it, and the signs and rounds to compare.
 import json { Json }
+import ./bikes { Rack }
 import ./clearing { Rounds }
 import ./layout { Layout }
 import ./riders { Mix, Timetable }
@@ -30,6 +31,7 @@ pub fn Study.parse(source: [u8]) -> Study {
   }
 
   study.check_aisle_names()
+  study.check_backlog()
   study
 }
 
@@ -46,6 +48,20 @@ fn Study.check_aisle_names(self) {
       shown = sign.shows else continue
       unknown = shown.first_where(name => not names.has(name)) else continue
       fail Mistake { message: "the signs \"{signs_name}\" show an unknown aisle, \"{unknown}\"" }
+    }
+  }
+}
+
+fn Study.check_backlog(self) {
+  for aisle in @garage.aisles {
+    for rack in Rack.all {
+      bikes = aisle.abandoned.racks().count(rack)
+      spaces = aisle.racks().count(rack)
+      if bikes > spaces {
+        fail Mistake {
+          message: "aisle \"{aisle.name}\" has more abandoned bikes than {rack.name} spaces: {bikes} for {spaces}",
+        }
+      }
     }
   }
 }

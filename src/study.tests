@@ -40,6 +40,19 @@ test "a limit on removals is 1 or more, and there's none unless the file gives o
     == `"rounds.*.removals_per_day, line 49": must be 1 to 1000000`
 }
 
+test "a backlog may fill an aisle's spaces of each kind, but no more" {
+  abandon = `"wide": 20, "abandoned": { BIKES }`
+  expect mistake_after(`"wide": 20`, abandon.replace("BIKES", each("", `"lower": 60, "wide": 20`)))
+    == "no mistake"
+  for (rack, spaces) in [("lower", 60), ("upper", 0), ("wide", 20)] {
+    expect mistake_after(`"wide": 20`, abandon.replace("BIKES", "\"{rack}\": {spaces + 1}"))
+      == "aisle \"H\" has more abandoned bikes than {rack} spaces: {spaces + 1} for {spaces}"
+  }
+
+  expect mistake_after(`"wide": 20`, abandon.replace("BIKES", `"days": -1`))
+    == `"garage.aisles[7].abandoned.days": must be 0 to 1000000`
+}
+
 test "names have to be clear" {
   expect mistake_after(`"B"`, `"A"`) == `two aisles are named "A"`
   expect mistake_after(each("weekly", "halfway"), "none")

@@ -1,4 +1,4 @@
-// One run of one plan, from an empty garage to the end of its last month.
+// One run of one plan, from any backlog to the end of its last month.
 import parallel
 import ./calendar { days_per_month, start_of_day }
 import ./layout { PositiveAmount }

@@ -1,6 +1,6 @@
 import ./clearing { Rounds }
 import ./helpers { three_aisles, train }
-import ./layout { AisleLayout, Amount, Layout }
+import ./layout { Abandoned, AisleLayout, Amount, Layout }
 import ./riders { Mix, Range, Timetable }
 import ./model { Diary }
 import ./bikes { Rack }
@@ -183,6 +183,7 @@ const rush = Mix {
 
 test "a run agrees with the plain model" (
   shapes: [(Meters, Meters, Few, Few, Few); 3],
+  backlog: [(Few, Few, Few, Few); 3]?,
   stairs_at_meters: Meters,
   signs: [(Meters, List<Few>?)?; 3],
   refresh: u8,
@@ -193,7 +194,15 @@ test "a run agrees with the plain model" (
 ) {
   aisles = List.filled_by(3, index => {
     (at_meters, length_meters, lower, upper, wide) = shapes[index]
-    AisleLayout { name: "{index}", at_meters, length_meters, lower, upper, wide }
+    bikes = backlog.map(counts => counts[index]) else (0, 0, 0, 0)
+    abandoned = Abandoned {
+      lower: min(bikes.0, lower),
+      upper: min(bikes.1, upper),
+      wide: min(bikes.2, wide),
+      days: bikes.3,
+    }
+
+    AisleLayout { name: "{index}", at_meters, length_meters, lower, upper, wide, abandoned }
   })
 
   positions = signs.filter_map(sign => {
