@@ -2,13 +2,14 @@
 import ./simulation { Leftovers }
 import ./study { Plan, Study }
 import ./tally { Tally }
-import ./trial { Series }
+import ./trial { Series, Trial }
 
 pub data Score {
   plan: Plan,
   total: Tally,          // of all months and runs
   last_month: Tally,     // of all runs
   leftovers: Leftovers,  // at the end of all runs
+  days_to_clear: Int?,   // the backlog in the slowest run, or none if any run left some
   missed_by_run: List<Int>,
 }
 
@@ -24,8 +25,15 @@ fn Score.new(study: Study, plan: Plan, series: Series) -> Score {
     total: Tally.total(runs),
     last_month: Tally.total(trials.map(trial => trial.months[series.months - 1])),
     leftovers: Leftovers.total(trials.map(trial => trial.leftovers[series.months - 1])),
+    days_to_clear: slowest_clearing(trials),
     missed_by_run: runs.map(run => run.missed_trains),
   }
+}
+
+fn slowest_clearing(trials: [Trial]) -> Int? {
+  var slowest = 0
+  for trial in trials { slowest = max(slowest, try trial.days_to_clear) }
+  slowest
 }
 
 // Fewer missed trains are better. A tie goes to the plan that costs fewer owners their bikes.

@@ -17,6 +17,8 @@ pub fn Abandoned.racks(self) -> RackCounts {
   RackCounts { lower: @lower, upper: @upper, wide: @wide }
 }
 
+pub fn Abandoned.bikes(self) -> Int { @lower + @upper + @wide }
+
 pub data AisleLayout {
   name: Text,
   at_meters: Amount,  // how far along the corridor it opens
@@ -41,6 +43,8 @@ pub data Layout {
   platform_seconds: Amount = 60,  // from there to the train's door
   street_seconds: Amount = 300,   // to leave a bike outside, and get back to the entrance
 }
+
+pub fn Layout.backlog(self) -> Int { @aisles.sum(aisle => aisle.abandoned.bikes()) }
 
 // People walk at 1.25 meters a second, with a bike or without.
 pub fn walk_time(cm: Int) -> Duration { 8ms * cm }

@@ -705,3 +705,156 @@ test "more abandoned bikes than spaces, or a limit of none, is bad input" with s
     }
   })
 }
+
+test "the ranking gives the day on which each plan cleared the backlog" with scenarios {
+  aisles = [
+    `{ "name": "A", "at_meters": 10, "length_meters": 20, "lower": 40, "abandoned": { "lower": 40, "days": 30 } }`,
+  ]
+
+  rounds = [
+    `"contractor": { "every_days": 7, "tag_after_days": 14, "notice_days": 7 }`,
+    `"van": { "every_days": 7, "tag_after_days": 14, "notice_days": 7, "removals_per_day": 4 }`,
+    `"handcart": { "every_days": 7, "tag_after_days": 14, "notice_days": 21, "removals_per_day": 1 }`,
+  ]
+
+  stdout = """
+    40 spaces, and 120 visits a month.
+    2 runs of 2 months from a backlog of 40 abandoned bikes, with seed 1.
+    Counts are means for a month of 28 days. Times are minutes:seconds.
+
+                       missed  in last  search  search   gave  despite   bikes    bikes      owner  overdue  cleared
+    signs  rounds      trains    month  median     95%     up     room  tagged  removed  came back  waiting   on day
+    none   contractor    18.0      0.0    0:10    0:40   18.0      0.0    20.0     20.0        0.0      0.0        8
+    none   van           19.0      0.0    0:10    0:40   19.0      0.0    20.0     20.0        0.0      0.0       17
+    none   handcart      55.0      0.0    0:10    0:40   55.0      0.0    20.0     17.5        0.0      5.0      >56
+    none   none         120.0    120.0    0:40    0:40  120.0      0.0     0.0      0.0        0.0      0.0      >56
+
+    First: signs "none" with rounds "contractor".
+    Next: signs "none" with rounds "van".
+    Run by run on missed trains, the first won 2, lost 0 and tied 0.
+
+    """
+  expect_report(study_of(aisles, rounds, steady_riders(6, 180)), "--months 2 --runs 2", stdout)
+}
+
+test "the months show the backlog that's left, and its oldest bikes go first" with scenarios {
+  aisles = [
+    `{ "name": "A", "at_meters": 10, "length_meters": 20, "lower": 20, "abandoned": { "lower": 20, "days": 20 } }`,
+    `{ "name": "B", "at_meters": 20, "length_meters": 20, "lower": 20, "abandoned": { "lower": 20, "days": 40 } }`,
+    `{ "name": "C", "at_meters": 30, "length_meters": 20, "lower": 20, "abandoned": { "lower": 10, "days": 90 } }`,
+  ]
+
+  rounds = [
+    `"van": { "every_days": 28, "tag_after_days": 14, "notice_days": 14, "removals_per_day": 1 }`,
+  ]
+
+  stdout = """
+    60 spaces, and 0 visits a month.
+    2 runs of 2 months from a backlog of 50 abandoned bikes, with seed 1.
+    Counts are means for a month of 28 days. Times are minutes:seconds.
+
+    The months under signs "none" with rounds "van".
+    The racks are counted at noon on each month's last Friday.
+
+            bikes    of them  missed  search  search  gave  despite   bikes    bikes      owner  overdue  backlog
+    month  inside  abandoned  trains  median     95%    up     room  tagged  removed  came back  waiting     left
+        1    39.0       39.0     0.0       -       -   0.0      0.0    50.0     14.0        0.0     36.0     36.0
+        2    11.0       11.0     0.0       -       -   0.0      0.0     0.0     28.0        0.0      8.0      8.0
+
+    The aisles at the last count: x is abandoned, # is in use and . is free.
+
+                                                      free   free  free
+    aisle  spaces                                    lower  upper  wide
+    A      xxxxxxxxxxxxxxxxxxxxxx..................    9.0      -     -
+    B      ........................................   20.0      -     -
+    C      ........................................   20.0      -     -
+
+    """
+  expect_report(
+    study_of(aisles, rounds, steady_riders(0)),
+    "--months 2 --runs 2 --rounds van",
+    stdout,
+  )
+}
+
+test "signs count the backlog's spaces as taken from the start" with scenarios {
+  aisles = [
+    `{ "name": "A", "at_meters": 5, "length_meters": 30, "lower": 4, "abandoned": { "lower": 4 } }`,
+    `{ "name": "B", "at_meters": 10, "length_meters": 10, "lower": 4 }`,
+  ]
+
+  rounds = [`"weekly": { "every_days": 7, "tag_after_days": 14, "notice_days": 7 }`]
+
+  signs = `"signs": { "entrance": { "positions": [{ "at_meters": 0 }], "refresh_seconds": 86400 } }`
+  stdout = """
+    8 spaces, and 40 visits a month.
+    2 runs of 1 month from a backlog of 4 abandoned bikes, with seed 1.
+    Counts are means for a month of 28 days. Times are minutes:seconds.
+
+                      missed  in last  search  search  gave  despite   bikes    bikes      owner  cleared
+    signs     rounds  trains    month  median     95%    up     room  tagged  removed  came back   on day
+    entrance  none       0.0      0.0    0:10    0:12   0.0      0.0     0.0      0.0        0.0      >28
+    entrance  weekly     0.0      0.0    0:10    0:16   0.0      0.0     4.0      4.0        0.0       22
+    none      weekly    32.0     32.0    0:58    1:00   0.0      0.0     4.0      4.0        0.0       22
+    none      none      40.0     40.0    0:58    1:00   0.0      0.0     0.0      0.0        0.0      >28
+
+    First: signs "entrance" with rounds "none".
+    Next: signs "entrance" with rounds "weekly".
+    Run by run on missed trains, the first won 0, lost 0 and tied 2.
+
+    """
+  expect_report(
+    study_of(aisles, rounds, "{steady_riders(2)}, {signs}"),
+    "--months 1 --runs 2",
+    stdout,
+  )
+}
+
+test "bikes of one age go by their aisles' order in the file, and then from the corridor"
+    with scenarios {
+  aisles = [
+    `{ "name": "Far", "at_meters": 30, "length_meters": 8, "lower": 2, "upper": 2, "wide": 2, "abandoned": { "lower": 1, "upper": 1, "wide": 1 } }`,
+    `{ "name": "Near", "at_meters": 10, "length_meters": 8, "lower": 2, "upper": 2, "wide": 2, "abandoned": { "lower": 2, "upper": 1, "wide": 2 } }`,
+  ]
+
+  rounds = [
+    `"van": { "every_days": 28, "tag_after_days": 0, "notice_days": 20, "removals_per_day": 1 }`,
+  ]
+
+  stdout = """
+    12 spaces, and 0 visits a month.
+    2 runs of 1 month from a backlog of 8 abandoned bikes, with seed 1.
+    Counts are means for a month of 28 days. Times are minutes:seconds.
+
+    The months under signs "none" with rounds "van".
+    The racks are counted at noon on each month's last Friday.
+
+            bikes    of them  missed  search  search  gave  despite   bikes    bikes      owner  overdue  backlog
+    month  inside  abandoned  trains  median     95%    up     room  tagged  removed  came back  waiting     left
+        1     3.0        3.0     0.0       -       -   0.0      0.0     8.0      8.0        0.0      0.0      0.0
+
+    The aisles at the last count: x is abandoned, # is in use and . is free.
+
+                                                      free   free  free
+    aisle  spaces                                    lower  upper  wide
+    Far    ........................................    2.0    2.0   2.0
+    Near   xxxxxxxxxxxxxxxxxxxx....................    1.0    2.0   0.0
+
+    """
+  expect_report(
+    study_of(aisles, rounds, steady_riders(0)),
+    "--months 1 --runs 2 --rounds van",
+    stdout,
+  )
+}
+
+test "with no abandoned bikes there's no backlog, whatever their days" with scenarios {
+  with_tool(() => {
+    scenarios.write_file("plain", lone_rider([half_yearly]))
+    aged = `"lower": 30, "abandoned": { "days": 500 }`
+    scenarios.write_file("aged", lone_rider([half_yearly]).replace(`"lower": 30`, aged))
+    for options in ["--months 1", "--months 1 --rounds half-yearly"] {
+      expect run_command("aged {options}") == run_command("plain {options}")
+    }
+  })
+}

@@ -10,12 +10,12 @@ import ./study { Plan, Study }
 
 pub data Visit { month: Int, seconds: Int, missed_train: Bool, gave_up: Bool, despite_room: Bool }
 pub data Tagging { month: Int }
-pub data Removal { month: Int, owner_came_back: Bool }
+pub data Removal { month: Int, day: Int, owner_came_back: Bool, is_backlog: Bool }
 pub type Use = free | in_use | abandoned
 pub data Counted { month: Int, aisle: Int, rack: Rack, use: Use }
 
 // A bike that's still there as staff finish on a month's last day.
-pub data Remaining { month: Int, is_overdue: Bool }
+pub data Remaining { month: Int, is_overdue: Bool, is_backlog: Bool }
 
 // All that happened in a run, with nothing added up.
 pub data Diary {
@@ -241,7 +241,7 @@ fn Model.count_racks(edit self, month: Int) {
 fn Model.note_remaining(edit self, rounds: Rounds?, month: Int, noon: Moment) {
   for stay in @spots.filter_map(spot => spot.stay()) {
     is_overdue = rounds is some(played) and stay.is_overdue(played, noon)
-    @diary.remaining.push(Remaining { month, is_overdue })
+    @diary.remaining.push(Remaining { month, is_overdue, is_backlog: stay.rider is none })
   }
 }
 
@@ -258,8 +258,14 @@ fn Model.clear(edit self, rounds: Rounds, day: Int, noon: Moment) {
 
   var removed = 0
   while removed != rounds.removals_per_day and @next_to_go(rounds, noon) is some(at) {
-    owner_came_back = @spots[at].stay() is some(stay) and not stay.is_abandoned()
-    @diary.removals.push(Removal { month: day / 28, owner_came_back })
+    stay = @spots[at].stay() else panic("an overdue bike is in its spot")
+    @diary.removals.push(Removal {
+      month: day / 28,
+      day,
+      owner_came_back: not stay.is_abandoned(),
+      is_backlog: stay.rider is none,
+    })
+
     @spots[at].end_stay(noon)
     removed += 1
   }
@@ -286,6 +292,11 @@ pub fn first_removal_month(rounds: Rounds) -> Int {
   var day = 0
   while day < rounds.tag_after_days { day += rounds.every_days }
   (day + rounds.notice_days) / 28 + 1
+}
+
+// The day, counted from 1, on which the last bike of the backlog went. It's none if some never did.
+pub fn cleared_on(diary: Diary, backlog: Int) -> Int? {
+  (try diary.removals.filter(removal => removal.is_backlog).get(backlog - 1)).day + 1
 }
 
 // The time within which this share of the searches were over.

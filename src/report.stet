@@ -58,17 +58,24 @@ fn overdue_cell(leftovers: Leftovers, runs: Int) -> Cell {
 }
 
 // Which of the columns that only some studies have are in this one's reports.
-data Extras { has_limit: Bool }
+data Extras { has_limit: Bool, has_backlog: Bool }
 
-fn Extras.new(study: Study) -> Extras { Extras { has_limit: study.has_limit() } }
+fn Extras.new(study: Study) -> Extras {
+  Extras { has_limit: study.has_limit(), has_backlog: study.garage.backlog() > 0 }
+}
 
 fn introduction(study: Study, series: Series, riders_per_month: Int) -> Text {
   spaces = study.garage.aisles.sum(aisle => aisle.spaces()).with_noun("space", "spaces")
   runs = series.runs.with_noun("run", "runs")
   months = series.months.with_noun("month", "months")
+  start = match study.garage.backlog() {
+    0 => "an empty garage"
+    bikes => "a backlog of {bikes.with_noun("abandoned bike", "abandoned bikes")}"
+  }
+
   """
     {spaces}, and {riders_per_month.with_noun("visit", "visits")} a month.
-    {runs} of {months} from an empty garage, with seed {series.seed}.
+    {runs} of {months} from {start}, with seed {series.seed}.
     Counts are means for a month of {days_per_month} days. Times are minutes:seconds.
 
     """
@@ -138,6 +145,11 @@ fn score_cells(score: Score, series: Series, extras: Extras) -> List<Cell> {
 
   cells += tally_cells(score.total, months)
   if extras.has_limit { cells.push(overdue_cell(score.leftovers, series.runs)) }
+  if extras.has_backlog {
+    day = score.days_to_clear.map(days => "{days}") else ">{series.months * days_per_month}"
+    cells.push(figure("cleared", "on day", day))
+  }
+
   cells
 }
 
@@ -192,6 +204,10 @@ fn month_cells(month: Int, trials: [Trial], extras: Extras) -> List<Cell> {
 
   cells += tally_cells(tally, trials.size)
   if extras.has_limit { cells.push(overdue_cell(leftovers, trials.size)) }
+  if extras.has_backlog {
+    cells.push(figure("backlog", "left", mean(leftovers.backlog, trials.size)))
+  }
+
   cells
 }
 

@@ -30,6 +30,7 @@ pub type Simulation {
   pub readonly garage: Garage,
   pub readonly months: List<Tally>,
   pub readonly riders: ProofOnly<List<Rider>> = proof_only([]),  // all who have been added
+  pub readonly backlog_left: Int,
   layout: Layout,
   signs: Signs,
   abandoned: Set<BikeId> = Set(),  // those that riders left, and that are still in the garage
@@ -87,7 +88,13 @@ pub fn Simulation.new(layout: Layout, signage: Signage, start: Moment, months: S
 
   garage = Garage(layout.aisles, start)
   signs = Signs(signage, layout, garage)
-  Simulation { garage, months: List.filled(months, Tally()), layout, signs }
+  Simulation {
+    garage,
+    months: List.filled(months, Tally()),
+    backlog_left: garage.backlog,
+    layout,
+    signs,
+  }
 }
 
 // The rider's arrival mustn't be in the past.
@@ -205,6 +212,7 @@ pub fn Simulation.send_staff(edit self, rounds: Rounds, day: Int) {
   }
 
   for bike in clearing.remove_overdue_bikes(edit @garage, rounds) {
+    if is_in_backlog(bike.id) { @backlog_left -= 1 }
     was_abandoned = is_in_backlog(bike.id) or @abandoned.swap_remove(bike.id)
     @months[month].record_removal(owner_comes_back: not was_abandoned)
   }
@@ -231,14 +239,14 @@ pub fn Simulation.census(self) -> Census {
 }
 
 // The work that staff still have to do.
-pub data Leftovers { overdue: Int }
+pub data Leftovers { overdue: Int, backlog: Int }
 
 pub fn Leftovers.total(runs: [Leftovers]) -> Leftovers {
-  Leftovers { overdue: runs.sum(run => run.overdue) }
+  Leftovers { overdue: runs.sum(run => run.overdue), backlog: runs.sum(run => run.backlog) }
 }
 
 pub fn Simulation.leftovers(self) -> Leftovers {
   overdue =
     @garage.aisles.sum(aisle => aisle.spaces.count(space => space.has_overdue_bike(@garage.now)))
-  Leftovers { overdue }
+  Leftovers { overdue, backlog: @backlog_left }
 }

@@ -17,6 +17,7 @@ pub data Trial {
   months: List<Tally>,
   censuses: List<Census>,
   leftovers: List<Leftovers>,  // as staff finish on each month's last day
+  days_to_clear: Int?,         // the backlog, or none if some of it is left
   plan: ProofOnly<Plan>,
   riders: ProofOnly<List<Rider>>,
 }
@@ -62,6 +63,7 @@ fn Trial.play(study: Study, plan: Plan, months: Months, seed: Int, run: Int) -> 
   var days_drawn = 0
   var censuses = List<Census>()
   var leftovers = List<Leftovers>()
+  var days_to_clear: Int? = none
   var simulation = Simulation(study.garage, plan.signage, start_of_day(0) - lead, months)
   for day in 0..days {
     invariant day <= days_drawn <= days
@@ -93,6 +95,7 @@ fn Trial.play(study: Study, plan: Plan, months: Months, seed: Int, run: Int) -> 
     simulation.run_until(start_of_day(day) + 12h)
     if day % days_per_month == census_day { censuses.push(simulation.census()) }
     if plan.rounds is some(rounds) { simulation.send_staff(rounds, day) }
+    if days_to_clear is none and simulation.backlog_left == 0 { days_to_clear = day + 1 }
     if (day + 1) % days_per_month == 0 { leftovers.push(simulation.leftovers()) }
     simulation.run_until(midnight)
   }
@@ -102,6 +105,7 @@ fn Trial.play(study: Study, plan: Plan, months: Months, seed: Int, run: Int) -> 
     months: simulation.months,
     censuses,
     leftovers,
+    days_to_clear,
     plan: proof_only(plan),
     riders: simulation.riders,
   }

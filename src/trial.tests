@@ -153,6 +153,7 @@ fn expect_same_month(trial: Trial, diary: Diary, month: Int) {
 
   remaining = diary.remaining.filter(bike => bike.month == month)
   expect trial.leftovers[month].overdue == remaining.count(bike => bike.is_overdue)
+  expect trial.leftovers[month].backlog == remaining.count(bike => bike.is_backlog)
 
   for index, aisle in trial.censuses[month].aisles {
     spaces = diary.counted.filter(space => space.month == month and space.aisle == index)
@@ -229,6 +230,9 @@ test "a run agrees with the plain model" (
   trial = Trial.play(study, plan, 2, seed, 0)
   diary = model.play(study, plan, 2, seed, 0)
   for month in 0..2 { expect_same_month(trial, diary, month) }
+  if garage.backlog() > 0 {
+    expect trial.days_to_clear == model.cleared_on(diary, garage.backlog())
+  }
 }
 
 type Days = Int where 0 <= it <= 400
