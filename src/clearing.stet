@@ -14,9 +14,9 @@ pub data Rounds {
 // The first round is on day 0.
 pub fn Rounds.is_due(self, day: Int) -> Bool { day % @every_days == 0 }
 
-// The day on which a bike goes that was abandoned before noon on day 0.
-pub fn Rounds.first_removal_day(self) -> Int {
-  @tag_after_days.round_up(@every_days) + @notice_days
+// The day on which a bike goes that has stood for these whole days at noon on day 0.
+pub fn Rounds.first_removal_day(self, days_stood: Amount = 0) -> Int {
+  max(@tag_after_days - days_stood, 0).round_up(@every_days) + @notice_days
 }
 
 // Returns how many tags were given.

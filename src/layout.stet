@@ -46,6 +46,11 @@ pub data Layout {
 
 pub fn Layout.backlog(self) -> Int { @aisles.sum(aisle => aisle.abandoned.bikes()) }
 
+// How long the backlog's oldest bike has stood, or none if there's no backlog.
+pub fn Layout.oldest_backlog_days(self) -> Amount? {
+  @aisles.filter(aisle => aisle.abandoned.bikes() > 0).map(aisle => aisle.abandoned.days).max()
+}
+
 // People walk at 1.25 meters a second, with a bike or without.
 pub fn walk_time(cm: Int) -> Duration { 8ms * cm }
 

@@ -858,3 +858,36 @@ test "with no abandoned bikes there's no backlog, whatever their days" with scen
     }
   })
 }
+
+test "with a backlog, rounds that removed no bike say when its first would go" with scenarios {
+  aisles = [
+    `{ "name": "A", "at_meters": 10, "length_meters": 10, "lower": 5, "wide": 1, "abandoned": { "wide": 1, "days": 10 } }`,
+    `{ "name": "B", "at_meters": 20, "length_meters": 10, "lower": 5, "abandoned": { "days": 500 } }`,
+  ]
+
+  rounds = [
+    `"slow": { "every_days": 28, "tag_after_days": 38, "notice_days": 28 }`,
+    `"slower": { "every_days": 28, "tag_after_days": 39, "notice_days": 28 }`,
+  ]
+
+  stdout = """
+    11 spaces, and 20 visits a month.
+    2 runs of 2 months from a backlog of 1 abandoned bike, with seed 1.
+    Counts are means for a month of 28 days. Times are minutes:seconds.
+
+                   missed  in last  search  search  gave  despite   bikes    bikes      owner  cleared
+    signs  rounds  trains    month  median     95%    up     room  tagged  removed  came back   on day
+    none   none       0.0      0.0    0:10    0:10   0.0      0.0     0.0      0.0        0.0      >56
+    none   slow       0.0      0.0    0:10    0:10   0.0      0.0     0.5      0.0        0.0      >56
+    none   slower     0.0      0.0    0:10    0:10   0.0      0.0     0.0      0.0        0.0      >56
+
+    First: signs "none" with rounds "none".
+    Next: signs "none" with rounds "slow".
+    Run by run on missed trains, the first won 0, lost 0 and tied 2.
+
+    Rounds "slow" removed no bike. The first of the backlog would go in month 3, so raise --months.
+    Rounds "slower" removed no bike. The first of the backlog would go in month 4, so raise --months.
+
+    """
+  expect_report(study_of(aisles, rounds, steady_riders(1)), "--months 2 --runs 2", stdout)
+}

@@ -5,7 +5,7 @@ import ./bikes { Rack }
 import ./calendar { days_per_month }
 import ./clearing { Rounds }
 import ./comparison { Score }
-import ./layout { AisleLayout }
+import ./layout { AisleLayout, Amount }
 import ./simulation { AisleUse, Leftovers }
 import ./study { Plan, Study }
 import ./tally { Tally }
@@ -106,15 +106,23 @@ fn fruitless_rounds(study: Study, plans: [Played]) -> List<Text> {
 
 // Both reports end with this, since rounds that removed no bike tie with "none" and look useless.
 fn warnings(study: Study, series: Series, plans: [Played]) -> Text {
-  lines = fruitless_rounds(study, plans).map(name => warning(name, study.rounds[name], series))
+  backlog_days = study.garage.oldest_backlog_days()
+  lines = fruitless_rounds(study, plans)
+    .map(name => warning(name, study.rounds[name], backlog_days, series))
   if lines.is_empty() { "" } else { "\n{lines.join("\n")}\n" }
 }
 
-fn warning(name: Str, rounds: Rounds, series: Series) -> Text {
+fn warning(name: Str, rounds: Rounds, backlog_days: Amount?, series: Series) -> Text {
   line = "Rounds {quoted(name)} removed no bike."
-  month = rounds.first_removal_day() / days_per_month + 1
+  month = rounds.first_removal_day(backlog_days else 0) / days_per_month + 1
   if month <= series.months { return line }
-  "{line} One abandoned on the first morning would go in month {month}, so raise --months."
+  bike = if backlog_days is none {
+    "One abandoned on the first morning"
+  } else {
+    "The first of the backlog"
+  }
+
+  "{line} {bike} would go in month {month}, so raise --months."
 }
 
 // `scores` has the best plan first.

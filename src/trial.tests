@@ -249,6 +249,34 @@ test "rounds keep to their days through a long run" (gap: Days, wait: Days, noti
   expect trial.months.find_where(month => month.removals > 0) == rounds.first_removal_day() / 28
 }
 
+test "the first of a backlog goes in the month that a warning would name" (
+  backlog: [(Few, Days); 3],
+  gap: Days,
+  wait: Days,
+  notice: Days,
+  limit: Limit?,
+) {
+  aisles = backlog.map(((lower, days)) => AisleLayout {
+    name: "{days}",
+    at_meters: 0,
+    length_meters: 10,
+    lower: 4,
+    abandoned: Abandoned { lower, days },
+  })
+
+  study = Study { garage: Layout { aisles }, trains: [train("08:00")], riders: Mix {} }
+  rounds = Rounds {
+    every_days: gap + 1,
+    tag_after_days: wait,
+    notice_days: notice,
+    removals_per_day: limit,
+  }
+
+  trial = Trial.play(study, plan_with(rounds), 48, 1, 0)
+  expect trial.months.find_where(month => month.removals > 0)
+    == study.garage.oldest_backlog_days().map(days => rounds.first_removal_day(days) / 28)
+}
+
 // These are 5 meters apart, so that walks take whole seconds and there are many dead heats.
 type Mark = Int where 0 <= it <= 5
 
