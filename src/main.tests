@@ -891,3 +891,43 @@ test "with a backlog, rounds that removed no bike say when its first would go" w
     """
   expect_report(study_of(aisles, rounds, steady_riders(1)), "--months 2 --runs 2", stdout)
 }
+
+// Riders park just before the first midnight, so any bikes that they abandon then go before the
+// backlog's. That makes some runs slower to clear it than others.
+const night_study = """
+  \{
+    "garage": \{ "aisles": [
+      \{ "name": "A", "at_meters": 0, "length_meters": 10, "lower": 30, "abandoned": \{ "lower": 4 } }
+    ] },
+    "trains": [\{ "leaves": "00:01" }],
+    "riders": \{ "commuters_per_weekday": 4, "never_return_percent": 50 },
+    "rounds": \{
+      "cart": \{ "every_days": 7, "tag_after_days": 7, "notice_days": NOTICE, "removals_per_day": 1 }
+    }
+  }
+  """
+
+test "the staff's work agrees with the model, over runs that differ" with scenarios {
+  // The longer notice leaves time to clear the backlog in some runs, but not in all.
+  (notice, is_cleared) = each((16, true), (43, false))
+  source = night_study.replace("NOTICE", "{notice}")
+  study = Study.parse(source)
+  diaries = Modeled(study, study.find_plan("none", "cart"), 1).diaries
+  days = diaries.filter_map(diary => model.cleared_on(diary, 4)).sorted()
+  expect Set.of(days).size > 1 and (days.size == runs) == is_cleared
+  cleared = if is_cleared { "{days[runs - 1]}" } else { ">56" }
+  left = List.filled_by(2, month => {
+    bikes = diaries.flat_map(diary => diary.remaining.filter(bike => bike.month == month))
+    (mean(bikes.count(bike => bike.is_overdue)), mean(bikes.count(bike => bike.is_backlog)))
+  })
+
+  with_tool(() => {
+    scenarios.write_file("chancy", source)
+    row = chancy_report("").first_where(line => line.starts_with("none cart ")) else panic("no row")
+    expect row.ends_with(" {left[1].0} {cleared}")
+    lines = chancy_report("--rounds cart")
+    for month, (overdue, backlog) in left {
+      expect lines[9 + month].ends_with(" {overdue} {backlog}")
+    }
+  })
+}
