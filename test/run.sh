@@ -1,5 +1,5 @@
 #!/bin/sh
-# Runs the built program, $PROGRAM, on the example station. It starts in an empty folder.
+# Runs the built program, $PROGRAM, on the examples. It starts in an empty folder.
 set -eu
 station="$(dirname "$0")/../examples/station.json"
 
@@ -14,6 +14,13 @@ test "$(grep '^none  *none' first)" != "$(grep '^none  *none' other)"
 
 # Signs that riders pass before the full aisles do best.
 grep -qE '^First: signs "(entrance|per-aisle)"' first
+
+# The backlog's 300 bikes are overdue from day 15, and go 40 or 3 a day, as README.md says.
+"$PROGRAM" "$(dirname "$0")/../examples/backlog.json" --runs 2 > backlog
+grep -qF 'from a backlog of 300 abandoned bikes' backlog
+grep -qE '^none +contractor .* 22$' backlog
+grep -qE '^none +handcart .* 114$' backlog
+grep -qE '^none +none .* >168$' backlog
 
 code=0
 "$PROGRAM" missing 2> err || code=$?
