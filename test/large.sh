@@ -43,3 +43,23 @@ grep -qE '^none +slow +20\.0 +20\.0 +13333:' out
 
 # The second round tags the first bike on day 1,000,000, and it's due to go on day 2,000,000.
 tail -n 1 out | grep -q '^Rounds "slow" removed no bike\. .* in month 71429, '
+
+# Every space begins with an abandoned bike, and staff take a million of them a day.
+cat > clogged.json <<END
+{
+  "garage": {
+    "aisles": [{
+      "name": "A", "at_meters": 0, "length_meters": $most, "lower": $most, "upper": $most, "wide": $most,
+      "abandoned": { "lower": $most, "upper": $most, "wide": $most, "days": $most }
+    }]
+  },
+  "trains": [{ "leaves": "00:00" }],
+  "riders": {},
+  "rounds": {
+    "army": { "every_days": $most, "tag_after_days": $most, "notice_days": 26, "removals_per_day": $most }
+  }
+}
+END
+"$PROGRAM" clogged.json --months 1 --runs 1 > out
+grep -qF 'from a backlog of 3,000,000 abandoned bikes' out
+grep -qE '^none +army .* 3000000\.0 +2000000\.0 +0\.0 +1000000\.0 +>28$' out
