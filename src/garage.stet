@@ -2,7 +2,7 @@
 // riders and staff try.
 import ./bikes { Bike, BikeId, Rack, RackCounts }
 import ./calendar { start_of_day }
-import ./layout { Abandoned, AisleLayout }
+import ./layout { AisleLayout }
 
 pub data Tag { attached: Moment, notice: Duration }
 pub data Parked { bike: Bike, since: Moment, tag: Tag? = none }
@@ -37,6 +37,7 @@ pub type Garage {
 }
   claim @aisles.sum(aisle => count_bikes(aisle.spaces))
     == @backlog + @arrivals - @departures - @removals
+  claim every pub method { @backlog == old @backlog }
 
   // A bike stands in one space at most.
   claim every place: Place {
@@ -120,9 +121,22 @@ spec fn is_safely_used(space: Space) -> Bool {
   fits and (space.rack != :upper or parked.bike.rider_can_lift)
 }
 
+// Each bike is numbered as one of the backlog, has no tag, and has stood for its aisle's days.
+pub spec fn has_only_backlog(garage: Garage, layouts: [AisleLayout]) -> Bool {
+  garage.backlog >= 0 and every place: Place {
+    if parked_at(garage, place) is some(parked) {
+      -garage.backlog <= Int(parked.bike.id) < 0
+        and parked.tag is none
+        and layouts.get(place.aisle) is some(layout)
+        and Moment.epoch() - parked.since == 24h * layout.abandoned.days
+    }
+  }
+}
+
 // Each kind of rack is spread evenly along the aisle.
 fn Aisle.new(layout: AisleLayout) -> Aisle {
   claim count_bikes(result.spaces) == 0
+  claim every space in result.spaces { space.parked is none }
 
   var racks = List<(Int, Rack)>()
   for rack in Rack.all {
@@ -165,6 +179,12 @@ fn Aisle.put(edit self, index: Int, parked: Parked?) {
 pub fn Garage.new(aisles: [AisleLayout], now: Moment) -> Garage {
   claim every moment: Moment { aisles_at(result.past, moment) == result.aisles }
 
+  // It holds as many bikes as the layout gives, and no rider's.
+  claim result.backlog
+    == aisles.sum(aisle => aisle.abandoned.lower + aisle.abandoned.upper + aisle.abandoned.wide)
+  claim result.arrivals == 0 and result.departures == 0 and result.removals == 0
+  claim has_only_backlog(result, aisles)
+
   empty = aisles.map(layout => Aisle(layout))
   var garage = Garage {
     aisles: empty,
@@ -172,8 +192,13 @@ pub fn Garage.new(aisles: [AisleLayout], now: Moment) -> Garage {
     past: proof_only([Snapshot { taken: now, aisles: [] }]),
   }
 
-  for aisle, layout in aisles {
-    for rack in Rack.all { garage.add_backlog(aisle, rack, layout.abandoned) }
+  for aisle in 0..aisles.size {
+    invariant garage.backlog == aisles[..aisle].sum(
+      done => done.abandoned.lower + done.abandoned.upper + done.abandoned.wide
+    )
+    invariant has_only_backlog(garage, aisles)
+
+    for rack in Rack.all { garage.add_backlog(aisles, aisle, rack) }
   }
 
   garage.past = proof_only([Snapshot { taken: now, aisles: garage.aisles }])
@@ -181,9 +206,19 @@ pub fn Garage.new(aisles: [AisleLayout], now: Moment) -> Garage {
 }
 
 // Fills the aisle's spaces of this kind from the corridor inward.
-fn Garage.add_backlog(edit self, aisle: Int, rack: Rack, abandoned: Abandoned) {
+fn Garage.add_backlog(edit self, layouts: [AisleLayout], aisle: Int, rack: Rack) {
+  proved require has_only_backlog(self, layouts)
+  claim has_only_backlog(self, layouts)
+  claim @backlog == old @backlog + layouts[aisle].abandoned.racks().count(rack)
+
+  abandoned = layouts[aisle].abandoned
   var space = 0
-  for _ in 0..abandoned.racks().count(rack) {
+  for added in 0..abandoned.racks().count(rack) {
+    invariant @backlog == old @backlog + added
+    invariant has_only_backlog(self, layouts)
+    invariant @aisles.sum(each => count_bikes(each.spaces))
+      == @backlog + @arrivals - @departures - @removals
+
     bike = Bike { id: BikeId(-1 - @backlog), is_cargo: rack == :wide }
     ahead =
       @aisles[aisle].spaces[space..].find_where(next => next.rack == rack and next.parked is none)

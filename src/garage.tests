@@ -1,3 +1,5 @@
+import ./layout { Abandoned }
+
 // One aisle, whose spaces are lower, lower, upper and wide, in that order.
 fn small_garage() -> Garage {
   aisle = AisleLayout { name: "A", at_meters: 0, length_meters: 10, lower: 2, upper: 1, wide: 1 }

@@ -85,6 +85,7 @@ spec fn is_owner_back(riders: [Rider], id: BikeId, now: Moment) -> Bool {
 
 pub fn Simulation.new(layout: Layout, signage: Signage, start: Moment, months: Size) -> Simulation {
   claim before Signs.new(used, _, _) { used == signage }
+  claim before Garage.new(aisles, _) { aisles == layout.aisles }
 
   garage = Garage(layout.aisles, start)
   signs = Signs(signage, layout, garage)

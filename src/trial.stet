@@ -47,6 +47,9 @@ fn Trial.play(study: Study, plan: Plan, months: Months, seed: Int, run: Int) -> 
   claim before Simulation.send_staff(_, rounds, _) { plan.rounds == rounds }
   claim before Simulation.new(_, signage, _, _) { signage == plan.signage }
 
+  // Every run of every plan begins with the study's own garage, and so with its backlog.
+  claim before Simulation.new(layout, _, _, _) { layout == study.garage }
+
   // The staff come at noon on each day of the run, and are told which day it is.
   claim Simulation.send_staff.calls.size == if plan.rounds is none { 0 } else { 28 * months }
   claim before Simulation.send_staff(simulation, _, day) {
@@ -67,6 +70,7 @@ fn Trial.play(study: Study, plan: Plan, months: Months, seed: Int, run: Int) -> 
   var simulation = Simulation(study.garage, plan.signage, start_of_day(0) - lead, months)
   for day in 0..days {
     invariant day <= days_drawn <= days
+    invariant crowd.last_id >= 0
     invariant identical(crowd, fresh.after(days_drawn))
     invariant simulation.riders == fresh.riders_within(days_drawn)
     invariant simulation.riders_lost() == 0
@@ -76,6 +80,7 @@ fn Trial.play(study: Study, plan: Plan, months: Months, seed: Int, run: Int) -> 
     midnight = start_of_day(day + 1)
     while days_drawn < days and start_of_day(days_drawn) - lead < midnight {
       invariant day <= days_drawn <= days
+      invariant crowd.last_id >= 0
       invariant identical(crowd, fresh.after(days_drawn))
       invariant simulation.riders == fresh.riders_within(days_drawn)
       invariant simulation.riders_lost() == 0
