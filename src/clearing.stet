@@ -1,7 +1,7 @@
 // The staff's rounds. They see how long a bike has stood, but not whether its owner will be back.
 import ./bikes { Bike, BikeId }
 import ./calendar { one_day }
-import ./garage { Garage, Place, parked_at }
+import ./garage { Garage, Place, is_before, parked_at }
 import ./layout { Amount, PositiveAmount }
 
 pub data Rounds {
@@ -43,8 +43,25 @@ pub fn tag_idle_bikes(edit garage: Garage, rounds: Rounds) -> Int {
   tags
 }
 
+spec fn is_overdue(garage: Garage, place: Place) -> Bool {
+  parked_at(garage, place)?.tag is some(tag) and garage.now - tag.attached >= tag.notice
+}
+
+// Whether the first bike has stood longer, or as long and is in an earlier aisle or space.
+spec fn goes_before(garage: Garage, first: Place, second: Place) -> Bool {
+  one = parked_at(garage, first) else return false
+  other = parked_at(garage, second) else return false
+  if one.since != other.since { return one.since < other.since }
+  is_before(first, second)
+}
+
 // The overdue bikes, with those that have stood longest first. Ties go by their places.
 fn removal_queue(garage: Garage) -> List<Place> {
+  claim every place: Place { result.has(place) == is_overdue(garage, place) }
+  claim every later in 0..result.size {
+    every earlier in 0..later { goes_before(garage, result[earlier], result[later]) }
+  }
+
   garage.places()
     .filter(place => garage.space(place).has_overdue_bike(garage.now))
     .sorted_by(place => (standing_since(garage, place), place.aisle, place.space))
@@ -61,7 +78,35 @@ pub fn remove_overdue_bikes(edit garage: Garage, rounds: Rounds) -> List<Bike> {
     if garage.holds(id) { (old garage).holds(id) }
   }
 
+  // Staff never go over the limit, and leave an overdue bike only when they've reached it.
+  claim if rounds.removals_per_day is some(limit) { result.size <= limit }
+  claim every place: Place {
+    if is_overdue(garage, place) { rounds.removals_per_day == result.size }
+  }
+
+  // They never take a bike while an overdue one stays that should have gone before it.
+  claim every taken: Place {
+    every left: Place {
+      if parked_at(garage, taken) != parked_at(old garage, taken) and is_overdue(garage, left) {
+        goes_before(old garage, taken, left)
+      }
+    }
+  }
+
   var queue = removal_queue(garage)
   if rounds.removals_per_day is some(limit) { queue.truncate(limit) }
-  queue.filter_map(place => garage.remove_if_overdue(place))
+  var removed = List<Bike>()
+  for index, place in queue {
+    invariant removed.size == index and garage.removals == (old garage).removals + index
+    invariant garage.now == (old garage).now
+    invariant every other: Place {
+      parked_at(garage, other)
+        == if queue[..index].has(other) { none } else { parked_at(old garage, other) }
+    }
+
+    bike = garage.remove_if_overdue(place) else panic("the queue has only overdue bikes")
+    removed.push(bike)
+  }
+
+  removed
 }

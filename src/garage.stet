@@ -238,12 +238,38 @@ pub fn Garage.advance_to(edit self, now: Moment) {
 pub fn Garage.space(self, place: Place) -> Space { @aisles[place.aisle].spaces[place.space] }
 
 pub fn Garage.places(self) -> List<Place> {
+  // Each space is listed once.
+  claim lists_spaces_before(self, result, Place { aisle: @aisles.size, space: 0 })
+
   var places = List<Place>()
   for aisle in 0..@aisles.size {
-    for space in 0..@aisles[aisle].spaces.size { places.push(Place { aisle, space }) }
+    invariant lists_spaces_before(self, places, Place { aisle, space: 0 })
+
+    for space in 0..@aisles[aisle].spaces.size {
+      invariant lists_spaces_before(self, places, Place { aisle, space })
+
+      places.push(Place { aisle, space })
+    }
   }
 
   places
+}
+
+spec fn lists_spaces_before(garage: Garage, places: [Place], end: Place) -> Bool {
+  has_each = every place: Place {
+    places.has(place)
+      == (garage.aisles.get(place.aisle) is some(aisle)
+        and 0 <= place.space < aisle.spaces.size
+        and is_before(place, end))
+  }
+
+  has_each and every later in 0..places.size {
+    every earlier in 0..later { is_before(places[earlier], places[later]) }
+  }
+}
+
+pub spec fn is_before(place: Place, other: Place) -> Bool {
+  place.aisle < other.aisle or (place.aisle == other.aisle and place.space < other.space)
 }
 
 pub spec fn parked_at(garage: Garage, place: Place) -> Parked? {
@@ -295,6 +321,8 @@ pub fn Garage.tag(edit self, place: Place, notice: Duration) -> Bool {
     parked_at(self, place)?.tag == Tag { attached: @now, notice }
   }
 
+  // A tag doesn't cost a bike its turn to be removed.
+  claim parked_at(self, place)?.since == parked_at(old self, place)?.since
   claim every other: Place {
     other == place or parked_at(self, other) == parked_at(old self, other)
   }
@@ -313,6 +341,10 @@ pub fn Garage.remove_if_overdue(edit self, place: Place) -> Bike? {
   claim @removals == old @removals + if result is none { 0 } else { 1 }
   claim if result is some(bike) {
     parked_at(old self, place)?.bike == bike and parked_at(self, place) is none
+  }
+
+  claim every other: Place {
+    (result is not none and other == place) or parked_at(self, other) == parked_at(old self, other)
   }
 
   parked = try @space(place).parked

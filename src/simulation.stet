@@ -206,6 +206,12 @@ pub fn Simulation.send_staff(edit self, rounds: Rounds, day: Int) {
   // This doesn't call `is_due`, so that it would catch a slip there.
   claim clearing.tag_idle_bikes.calls.size == if day % rounds.every_days == 0 { 1 } else { 0 }
 
+  // They remove bikes just once, at that same moment and within these rounds' limit.
+  claim clearing.remove_overdue_bikes.calls.size == 1
+  claim before clearing.remove_overdue_bikes(garage, used) {
+    used == rounds and garage.now == (old @garage).now
+  }
+
   month = month_of(@garage.now)
   if rounds.is_due(day) {
     tags = clearing.tag_idle_bikes(edit @garage, rounds)
