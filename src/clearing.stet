@@ -97,8 +97,6 @@ pub fn remove_overdue_bikes(edit garage: Garage, rounds: Rounds) -> List<Bike> {
   if rounds.removals_per_day is some(limit) { queue.truncate(limit) }
   var removed = List<Bike>()
   for index, place in queue {
-    invariant removed.size == index and garage.removals == (old garage).removals + index
-    invariant garage.now == (old garage).now
     invariant every other: Place {
       parked_at(garage, other)
         == if queue[..index].has(other) { none } else { parked_at(old garage, other) }

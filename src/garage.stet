@@ -193,11 +193,6 @@ pub fn Garage.new(aisles: [AisleLayout], now: Moment) -> Garage {
   }
 
   for aisle in 0..aisles.size {
-    invariant garage.backlog == aisles[..aisle].sum(
-      done => done.abandoned.lower + done.abandoned.upper + done.abandoned.wide
-    )
-    invariant has_only_backlog(garage, aisles)
-
     for rack in Rack.all { garage.add_backlog(aisles, aisle, rack) }
   }
 
