@@ -218,7 +218,11 @@ pub fn Simulation.send_staff(edit self, rounds: Rounds, day: Int) {
     @months[month].record_tags(tags)
   }
 
-  for bike in clearing.remove_overdue_bikes(edit @garage, rounds) {
+  removed = clearing.remove_overdue_bikes(edit @garage, rounds)
+  for index, bike in removed {
+    // The tallies catch up with the garage, a bike at a time.
+    invariant @months.sum(tally => tally.removals) == @garage.removals - removed.size + index
+
     if is_in_backlog(bike.id) { @backlog_left -= 1 }
     was_abandoned = is_in_backlog(bike.id) or @abandoned.swap_remove(bike.id)
     @months[month].record_removal(owner_comes_back: not was_abandoned)
