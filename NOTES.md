@@ -1,11 +1,11 @@
 # Notes
 
 ## Open questions
-- Should the backlog always go before a rider's bike? It's there before any rider, yet with `days` of 0 it only begins to stand at the first midnight, and riders for a train just after midnight park before that. We go by `days`, so under a limit such a rider's bike goes first, and the first of the backlog may go later than a warning says.
+None.
 
 ## Rules that must always hold
 1. The bikes in the garage always equal the backlog that it began with, plus arrivals, minus departures and removals, and a bike stands in one space at most.
-2. A bike only takes a free space that fits it and that its rider can reach.
+2. A bike only takes a free space that fits it and that its rider can reach, even when staff move it.
 3. No bike is removed before its tag's full notice period has passed.
 4. Nobody rides off on someone else's bike, and a bike is only collected once its owner is back.
 5. A sign is stale but never wrong: it shows the spaces that were free at its last refresh.
@@ -13,6 +13,9 @@
 7. A report names just those of its rounds, other than `none`, that removed no bike in any run of any of its plans.
 8. Staff make a round on the first day and every `every_days` after it, however long the run, and on no other day.
 9. Staff never remove more than the limit in a day, and leave an overdue bike only when they've reached it. They never take one while an overdue bike that has stood longer stays.
+10. Moving a bike is neither an arrival nor a removal, and never changes when its notice runs out.
+11. An owner who's back before their bike is removed collects it, wherever it now stands.
+12. A study without `move_to` has no moves, and no column for them.
 
 ## Other rules
 - The defaults in README.md and the times below are guesses, since there are no real counts.
@@ -27,8 +30,11 @@
 - A rider gives up on leaving a full aisle with their patience spent, or when no aisle is left to try. They park in the street, which never fills, and may still catch their train.
 - Search time runs from the entrance until the rider reaches a space or gives up. Reaching the train just as it leaves is catching it.
 - The backlog's bikes in wide bays are cargo bikes. Like every whole number in the file, `days` and `removals_per_day` are at most a million.
+- A backlog's age goes by its `days`, counted back from the first midnight. So with `days` of 0, a rider for a train just after midnight has parked earlier. Under a limit that bike goes first, and the first of the backlog may go later than a warning says.
 - Staff work at noon, and remove overdue bikes every day, weekends too. They tag first, so a bike with no notice can go at once. Staff know how long a bike has stood, but not whether it's abandoned.
+- Staff never move a bike to an upper rack if its rider can't lift, even one that turns out to be abandoned. The backlog's bikes have no rider, so any but its cargo bikes may go up.
+- A bike that finds no place in the `move_to` aisle doesn't hold up those after it. Of spaces of one kind that are equally far in, to the centimeter, staff first fill the one that riders would try last.
 - A removed bike whose owner comes back counts in the month of its removal, even if the owner is only back after the run.
 - Plans that tie on missed trains are ranked by the fewest owners who lost a bike, and then by their order in the file. `none` is always a choice of signs and of rounds, and comes first.
-- `bikes tagged` counts a tag in the month in which it's given. A round doesn't tag a bike that has one already.
+- `bikes tagged` counts a tag in the month in which it's given. A round doesn't tag a bike that has one already. `bikes moved` counts a move in the month in which it's made.
 - The lines on rounds that removed no bike come after one empty line, in the file's order, one for each name. A line asks for more months only if the backlog's oldest bike would go after the run, or with no backlog, one that's abandoned before noon on the first day. That bike is tagged at the first round by which it has stood for `tag_after_days`, and goes `notice_days` later. Its month is given even if it's beyond the 100,000 that `--months` allows.
