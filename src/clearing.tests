@@ -62,6 +62,6 @@ test "an overdue bike that has to wait keeps its space and its tag, and can stil
   expect tag_idle_bikes(edit garage, handcart) == 0
   expect garage.space(last) == waiting
 
-  expect garage.collect(last, BikeId(2))
+  expect garage.collect(BikeId(2))
   expect cart_away(edit garage).is_empty()
 }

@@ -1,6 +1,6 @@
 // Which bike stands in which space. Only this module can change that, so its claims hold whatever
 // riders and staff try.
-import ./bikes { Bike, BikeId, Rack, RackCounts }
+import ./bikes { Bike, BikeId, Rack, RackCounts, is_in_backlog }
 import ./calendar { start_of_day }
 import ./layout { AisleLayout }
 
@@ -34,6 +34,7 @@ pub type Garage {
   pub readonly departures: Int = 0,
   pub readonly removals: Int = 0,
   pub readonly past: ProofOnly<List<Snapshot>>,
+  whereabouts: Map<BikeId, Place> = Map(),  // of riders' bikes. Nobody looks for the backlog's.
 }
   claim @aisles.sum(aisle => count_bikes(aisle.spaces))
     == @backlog + @arrivals - @departures - @removals
@@ -44,6 +45,12 @@ pub type Garage {
     every other: Place {
       if id_at(self, place) is some(id) and id_at(self, other) == id { other == place }
     }
+  }
+
+  // Each rider's bike can be found where it stands.
+  claim every id, place in @whereabouts { id_at(self, place) == id and not is_in_backlog(id) }
+  claim every place: Place {
+    if id_at(self, place) is some(id) and not is_in_backlog(id) { @whereabouts.get(id) == place }
   }
 
   // Unless its owner collects it, a bike stays where it is until its notice has run out. Only the
@@ -280,7 +287,7 @@ pub spec fn Garage.holds(self, id: BikeId) -> Bool {
 
 // Returns false if the space is taken or doesn't suit the bike.
 pub fn Garage.park(edit self, place: Place, bike: Bike) -> Bool {
-  proved require not @holds(bike.id)
+  proved require not @holds(bike.id) and not is_in_backlog(bike.id)
   claim result == (parked_at(old self, place) is none and bike.can_use(@space(place).rack))
   claim @arrivals == old @arrivals + if result { 1 } else { 0 }
   claim if result { parked_at(self, place) == Parked { bike, since: @now } }
@@ -290,20 +297,22 @@ pub fn Garage.park(edit self, place: Place, bike: Bike) -> Bool {
 
   if not @space(place).accepts(bike) { return false }
   @aisles[place.aisle].put(place.space, Parked { bike, since: @now })
+  @whereabouts[bike.id] = place
   @arrivals += 1
   true
 }
 
-// An owner comes for their bike. Returns false if it's no longer where they left it.
-pub fn Garage.collect(edit self, place: Place, id: BikeId) -> Bool {
-  claim result == (parked_at(old self, place) is some(parked) and parked.bike.id == id)
+// An owner comes for their bike, wherever it stands. Returns false if it's no longer in the garage.
+pub fn Garage.collect(edit self, id: BikeId) -> Bool {
+  proved require not is_in_backlog(id)
+  claim result == (old self).holds(id)
   claim @departures == old @departures + if result { 1 } else { 0 }
-  claim if result { parked_at(self, place) is none }
-  claim every other: Place {
-    (result and other == place) or parked_at(self, other) == parked_at(old self, other)
+  claim every place: Place {
+    parked_at(self, place)
+      == if id_at(old self, place) == id { none } else { parked_at(old self, place) }
   }
 
-  if @space(place).parked?.bike.id != id { return false }
+  place = @whereabouts.swap_remove(id) else return false
   @aisles[place.aisle].put(place.space, none)
   @departures += 1
   true
@@ -345,6 +354,7 @@ pub fn Garage.remove_if_overdue(edit self, place: Place) -> Bike? {
   parked = try @space(place).parked
   if not @space(place).has_overdue_bike(@now) { return none }
   @aisles[place.aisle].put(place.space, none)
+  _ = @whereabouts.swap_remove(parked.bike.id)
   @removals += 1
   parked.bike
 }

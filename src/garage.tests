@@ -18,11 +18,21 @@ test "a space holds one bike, which only its owner can collect" {
   var garage = small_garage()
   expect garage.park(place(0), bike(1))
   expect not garage.park(place(0), bike(2))
-  expect not garage.collect(place(0), BikeId(2))
+  expect not garage.collect(BikeId(2))
   expect garage.aisles[0].free == RackCounts { lower: 1, upper: 1, wide: 1 }
-  expect garage.collect(place(0), BikeId(1))
-  expect not garage.collect(place(0), BikeId(1))
+  expect garage.collect(BikeId(1))
+  expect not garage.collect(BikeId(1))
   expect (garage.arrivals, garage.departures) == (1, 1)
+}
+
+test "an owner whose bike was removed doesn't take the one that now has its space" {
+  var garage = small_garage()
+  expect garage.park(place(0), bike(1))
+  expect garage.tag(place(0), 0s)
+  expect garage.remove_if_overdue(place(0)) == bike(1)
+  expect garage.park(place(0), bike(2))
+  expect not garage.collect(BikeId(1))
+  expect garage.collect(BikeId(2))
 }
 
 test "a bike is refused a space that doesn't suit it" {
@@ -55,7 +65,7 @@ test "a bike can be removed only once its whole notice has passed" {
 
   garage.advance_to(garage.now + 1us)
   expect garage.remove_if_overdue(place(0)) == bike(1)
-  expect not garage.collect(place(0), BikeId(1))
+  expect not garage.collect(BikeId(1))
   expect (garage.arrivals, garage.departures, garage.removals) == (1, 0, 1)
 }
 
@@ -63,7 +73,7 @@ test "a tag leaves with its bike, and doesn't pass to the next one in that space
   var garage = small_garage()
   expect garage.park(place(0), bike(1))
   expect garage.tag(place(0), 48h)
-  expect garage.collect(place(0), BikeId(1))
+  expect garage.collect(BikeId(1))
   expect garage.park(place(0), bike(2))
   garage.advance_to(garage.now + 49h)
   expect garage.remove_if_overdue(place(0)) is none

@@ -4,7 +4,7 @@ import ./garage { Garage, Place }
 import ./layout { Layout, corridor_time, walk_time }
 import ./riders { Rider }
 import ./signs { Signs }
-import ./bikes { BikeId }
+import ./bikes { BikeId, is_in_backlog }
 
 type Destination = corridor | space(Place) | out_of_full_aisle
 
@@ -37,7 +37,7 @@ pub fn Search.new(rider: Rider, layout: Layout) -> Search {
 // Call this when the rider enters the garage, and again at the end of each walk.
 pub fn Search.step(edit self, edit garage: Garage, layout: Layout, signs: Signs) -> Step {
   proved require signs.show_last_refresh(garage)
-  proved require not garage.holds(@rider.bike.id)
+  proved require not garage.holds(@rider.bike.id) and not is_in_backlog(@rider.bike.id)
 
   // The garage judges the fit and the reach by the rider's real bike.
   claim before Garage.park(_, _, bike) { bike == (old @rider).bike }

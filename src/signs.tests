@@ -14,7 +14,7 @@ test "a sign shows the racks as they were at its last refresh" (gaps: List<u8>) 
     second += gap
     signs.refresh_until(start_of_day(0) + 1s * second, garage)
     garage.advance_to(start_of_day(0) + 1s * second)
-    expect garage.park(place, bike) or garage.collect(place, bike.id)
+    expect garage.park(place, bike) or garage.collect(bike.id)
     changes.push(second)
 
     changes_seen = changes.count(at => at < second - second % refresh_seconds)

@@ -2,7 +2,7 @@
 import ./bikes { BikeId, RackCounts, is_in_backlog }
 import ./calendar { month_of }
 import ./clearing { Rounds }
-import ./garage { Garage, Place }
+import ./garage { Garage }
 import ./layout { Layout }
 import ./riders { Rider }
 import ./search { Ending, Search }
@@ -10,12 +10,12 @@ import ./signs { Signage, Signs }
 import ./tally { Parking, Tally, Visit }
 
 // A search is boxed because the queue moves its events around a lot.
-type Action = step(Box<Search>) | collect(Place, BikeId)
+type Action = step(Box<Search>) | collect(BikeId)
 
 fn Action.bike_number(self) -> Int {
   match self {
     :step(search) => Int(search.rider.bike.id)
-    :collect(_, id) => Int(id)
+    :collect(id) => Int(id)
   }
 }
 
@@ -73,7 +73,7 @@ spec fn times_present(events: [Event], garage: Garage, id: BikeId) -> Int {
 spec fn is_called_for(event: Event, riders: [Rider]) -> Bool {
   match event.action {
     :step(search) => riders.has(search.rider)
-    :collect(_, id) => is_owner_back(riders, id, event.at)
+    :collect(id) => is_owner_back(riders, id, event.at)
   }
 }
 
@@ -140,14 +140,14 @@ fn Simulation.advance_to(edit self, now: Moment) {
 
 fn Simulation.run_next_event(edit self) {
   // A bike is only collected once its own rider is back, so an abandoned one never is.
-  claim before Garage.collect(garage, _, id) { is_owner_back(old @riders, id, garage.now) }
+  claim before Garage.collect(garage, id) { is_owner_back(old @riders, id, garage.now) }
   claim @riders_lost() == (old self).riders_lost()
 
   event = @events.pop(is_earlier) else panic("the caller saw an event")
   @advance_to(event.at)
   match take event.action {
     :step(search) => @step(search)
-    :collect(place, id) => _ = @garage.collect(place, id)  // `send_staff` counts any loss.
+    :collect(id) => _ = @garage.collect(id)  // `send_staff` counts any loss.
   }
 }
 
@@ -164,7 +164,7 @@ fn Simulation.step(edit self, take search: Box<Search>) {
       rider = search.rider
       on_platform = @garage.now + search.time_to_train(ending, @garage, @layout)
       @months[month_of(rider.train_leaves)].record(visit_of(rider, ending, on_platform, @garage))
-      if ending is :parked(place) { @leave_bike(rider, place, on_platform) }
+      if ending is :parked(_) { @leave_bike(rider, on_platform) }
     }
   }
 }
@@ -184,13 +184,13 @@ fn visit_of(rider: Rider, ending: Ending, on_platform: Moment, garage: Garage) -
   }
 }
 
-fn Simulation.leave_bike(edit self, rider: Rider, place: Place, on_platform: Moment) {
+fn Simulation.leave_bike(edit self, rider: Rider, on_platform: Moment) {
   proved require @riders.has(rider)
   claim @riders_lost() == (old self).riders_lost()
 
   if rider.returns is some(returns) {
     // However late they were, nobody is back before they've reached the platform.
-    @schedule(max(returns, on_platform), :collect(place, rider.bike.id))
+    @schedule(max(returns, on_platform), :collect(rider.bike.id))
   } else {
     @abandoned.add(rider.bike.id)
   }
