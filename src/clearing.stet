@@ -1,7 +1,7 @@
 // The staff's rounds. They see how long a bike has stood, but not whether its owner will be back.
-import ./bikes { Bike, BikeId }
+import ./bikes { Bike, BikeId, Rack }
 import ./calendar { one_day }
-import ./garage { Garage, Place, is_before, parked_at }
+import ./garage { Aisle, Garage, Parked, Place, is_before, parked_at }
 import ./layout { Amount, PositiveAmount }
 
 pub data Rounds {
@@ -62,13 +62,17 @@ fn removal_queue(garage: Garage) -> List<Place> {
     every earlier in 0..later { goes_before(garage, result[earlier], result[later]) }
   }
 
-  garage.places()
-    .filter(place => garage.space(place).has_overdue_bike(garage.now))
-    .sorted_by(place => (standing_since(garage, place), place.aisle, place.space))
+  overdue = garage.places().filter(place => garage.space(place).has_overdue_bike(garage.now))
+  overdue.sorted_by(place => turn(garage, place))
 }
 
-fn standing_since(garage: Garage, place: Place) -> Moment {
-  garage.space(place).parked?.since else panic("the space holds a bike")
+// Bikes are removed, and moved, in the order of their turns.
+fn turn(garage: Garage, place: Place) -> (Moment, Int, Int) {
+  (parked_in(garage, place).since, place.aisle, place.space)
+}
+
+fn parked_in(garage: Garage, place: Place) -> Parked {
+  garage.space(place).parked else panic("the space holds a bike")
 }
 
 // One day's removals.
@@ -107,4 +111,46 @@ pub fn remove_overdue_bikes(edit garage: Garage, rounds: Rounds) -> List<Bike> {
   }
 
   removed
+}
+
+// The tagged bikes that stand outside this aisle, in the order in which they'd be removed.
+fn moving_queue(garage: Garage, aisle: Int) -> List<Place> {
+  garage.places()
+    .filter(place => place.aisle != aisle and garage.space(place).parked?.tag is not none)
+    .sorted_by(place => turn(garage, place))
+}
+
+// The free space of each kind that's furthest into an aisle. Keeping these saves a search of the
+// whole aisle for each bike.
+type FarEnd { spaces: List<Int?> }
+
+fn FarEnd.new(aisle: Aisle) -> FarEnd {
+  FarEnd { spaces: Rack.all.map(rack => aisle.last_free_space(rack, aisle.spaces.size)) }
+}
+
+// Of spaces that are equally far in, this picks the kind that comes first.
+fn FarEnd.space_for(self, bike: Bike, aisle: Aisle) -> Int? {
+  Rack.all
+    .filter_map(rack => if bike.can_use(rack) { @spaces[Int(rack)] } else { none })
+    .max_by(space => aisle.spaces[space].depth_cm)
+}
+
+// Call this when a bike has taken the space that `space_for` gave.
+fn FarEnd.pass(edit self, taken: Int, aisle: Aisle) {
+  rack = aisle.spaces[taken].rack
+  @spaces[Int(rack)] = aisle.last_free_space(rack, taken)
+}
+
+// Staff wheel tagged bikes into this aisle, and fill it from its far end. Returns how many.
+pub fn move_tagged_bikes(edit garage: Garage, aisle: Int) -> Int {
+  var far_end = FarEnd(garage.aisles[aisle])
+  var moves = 0
+  for from in moving_queue(garage, aisle) {
+    space = far_end.space_for(parked_in(garage, from).bike, garage.aisles[aisle]) else continue
+    garage.move_bike(from, Place { aisle, space })
+    far_end.pass(space, garage.aisles[aisle])
+    moves += 1
+  }
+
+  moves
 }

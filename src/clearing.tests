@@ -1,4 +1,4 @@
-import ./bikes { BikeId }
+import ./bikes { BikeId, RackCounts }
 import ./calendar { start_of_day }
 import ./layout { AisleLayout }
 
@@ -64,4 +64,71 @@ test "an overdue bike that has to wait keeps its space and its tag, and can stil
 
   expect garage.collect(BikeId(2))
   expect cart_away(edit garage).is_empty()
+}
+
+// The numbers of the bikes in an aisle, from the corridor inward.
+fn bikes_in(garage: Garage, aisle: Int) -> List<Int?> {
+  garage.aisles[aisle].spaces.map(space => space.parked.map(parked => Int(parked.bike.id)))
+}
+
+test "the oldest bike is moved furthest in, and a lower space is filled before an upper one" {
+  var garage = garage_with([[2], [1, 0, 3]])
+  expect move_tagged_bikes(edit garage, 1) == 4
+  expect bikes_in(garage, 1) == [1, 2, 0, 3]
+  expect garage.aisles[0].free == RackCounts { lower: 2, upper: 1, wide: 1 }
+  expect garage.aisles[1].free == RackCounts {}
+  expect (garage.arrivals, garage.departures, garage.removals) == (4, 0, 0)
+
+  // Bike 0 would have gone before bike 1, but now it stands further in.
+  expect cart_away(edit garage) == [2, 1]
+}
+
+test "staff move neither an untagged bike, nor one that's in the aisle already" {
+  var garage = garage_with([[10]])
+  expect garage.park(Place { aisle: 0, space: 0 }, Bike { id: BikeId(0) })
+  expect move_tagged_bikes(edit garage, 1) == 0
+  expect bikes_in(garage, 1) == [10, none, none, none]
+}
+
+test "a bike isn't moved out of its rider's reach, and waits without holding up the others" {
+  var garage = garage_with([[10, 11]])
+  heavy = Bike { id: BikeId(0), rider_can_lift: false }
+  expect garage.park(Place { aisle: 0, space: 0 }, heavy)
+  expect garage.park(Place { aisle: 0, space: 1 }, Bike { id: BikeId(1) })
+  expect tag_idle_bikes(edit garage, handcart) == 2
+  expect move_tagged_bikes(edit garage, 1) == 1
+  expect bikes_in(garage, 0) == [0, none, none, none]
+  expect bikes_in(garage, 1) == [10, 11, 1, none]
+
+  expect garage.collect(BikeId(10))
+  expect move_tagged_bikes(edit garage, 1) == 1
+  expect bikes_in(garage, 1) == [0, 11, 1, none]
+}
+
+test "a cargo bike is only moved to a wide bay" {
+  var garage = garage_with([[3, 13]])
+  expect move_tagged_bikes(edit garage, 1) == 0
+}
+
+test "a moved bike's notice runs out when it would have" {
+  aisle = AisleLayout { name: "A", at_meters: 0, length_meters: 10, lower: 1 }
+  var garage = Garage([aisle, aisle], start_of_day(0))
+  expect garage.park(Place { aisle: 0, space: 0 }, Bike { id: BikeId(1) })
+  garage.advance_to(start_of_day(10))
+  expect tag_idle_bikes(edit garage, weekly) == 1
+  garage.advance_to(start_of_day(12))
+  expect move_tagged_bikes(edit garage, 1) == 1
+  garage.advance_to(start_of_day(13) - 1s)
+  expect remove_overdue_bikes(edit garage, weekly).is_empty()
+  garage.advance_to(start_of_day(13))
+  expect remove_overdue_bikes(edit garage, weekly) == [Bike { id: BikeId(1) }]
+}
+
+test "an owner collects their moved bike, and not the one that has taken its old space" {
+  var garage = garage_with([[0]])
+  expect move_tagged_bikes(edit garage, 1) == 1
+  expect garage.park(Place { aisle: 0, space: 0 }, Bike { id: BikeId(7) })
+  expect garage.collect(BikeId(0))
+  expect bikes_in(garage, 0) == [7, none, none, none]
+  expect bikes_in(garage, 1) == [none, none, none, none]
 }

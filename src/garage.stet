@@ -55,14 +55,15 @@ pub type Garage {
 
   // Unless its owner collects it, a bike stays where it is until its notice has run out. Only the
   // simulation knows when an owner is back, so the claim about that is on
-  // `Simulation.run_next_event`.
-  claim every pub method except [collect] {
+  // `Simulation.run_next_event`. These three claims go space by space, so they leave out
+  // `move_bike`, whose own claims say that the bike arrives just as it left.
+  claim every pub method except [collect, move_bike] {
     every place: Place {
       keeps_notice(parked_at(old self, place), parked_at(self, place), @now)
     }
   }
 
-  claim every pub method {
+  claim every pub method except [move_bike] {
     every place: Place {
       is_tag_honest(parked_at(old self, place), parked_at(self, place), @now)
     }
@@ -70,7 +71,7 @@ pub type Garage {
 
   // Only `tag` gives a bike a tag, so the claims about its callers cover every notice. Nothing else
   // changes a bike that stays in its space.
-  claim every pub method except [tag] {
+  claim every pub method except [tag, move_bike] {
     every place: Place {
       is_left_alone(parked_at(old self, place), parked_at(self, place))
     }
@@ -170,7 +171,12 @@ pub fn Aisle.next_space_for(self, bike: Bike, from: Int) -> Int? {
   from + try @spaces[from..].find_where(space => space.accepts(bike))
 }
 
-fn Space.accepts(self, bike: Bike) -> Bool { @parked is none and bike.can_use(@rack) }
+// Finds the last space short of `end` that's free and of this kind.
+pub fn Aisle.last_free_space(self, rack: Rack, end: Int) -> Int? {
+  @spaces[..end].find_last_where(space => space.rack == rack and space.parked is none)
+}
+
+pub fn Space.accepts(self, bike: Bike) -> Bool { @parked is none and bike.can_use(@rack) }
 
 fn Aisle.put(edit self, index: Int, parked: Parked?) {
   proved require 0 <= index < @spaces.size
@@ -335,6 +341,25 @@ pub fn Garage.tag(edit self, place: Place, notice: Duration) -> Bool {
   if parked.tag is not none { return false }
   @aisles[place.aisle].put(place.space, Parked { ..parked, tag: Tag { attached: @now, notice } })
   true
+}
+
+// Staff wheel a bike to a free space that suits it.
+pub fn Garage.move_bike(edit self, from: Place, to: Place) {
+  require @space(from).parked is some(parked) and @space(to).accepts(parked.bike)
+
+  // It keeps its tag and the time that it has stood, and no other bike is touched.
+  claim parked_at(old self, to) is none and parked_at(self, from) is none
+  claim parked_at(self, to) == parked_at(old self, from)
+  claim every other: Place {
+    other == from or other == to or parked_at(self, other) == parked_at(old self, other)
+  }
+
+  claim @arrivals == old @arrivals and @departures == old @departures and @removals == old @removals
+
+  moved = @space(from).parked else panic("the space holds a bike")
+  @aisles[from.aisle].put(from.space, none)
+  @aisles[to.aisle].put(to.space, moved)
+  if not is_in_backlog(moved.bike.id) { @whereabouts[moved.bike.id] = to }
 }
 
 // Staff take away the bike in this space if its notice has run out. Returns the bike that they
