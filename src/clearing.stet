@@ -9,6 +9,7 @@ pub data Rounds {
   tag_after_days: Amount,  // how long a bike has to have stood to get a tag
   notice_days: Amount,
   removals_per_day: PositiveAmount? = none,
+  move_to: Text? = none,  // the aisle that tagged bikes are wheeled to
 }
 
 // The first round is on day 0.

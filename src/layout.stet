@@ -44,6 +44,10 @@ pub data Layout {
   street_seconds: Amount = 300,   // to leave a bike outside, and get back to the entrance
 }
 
+pub fn Layout.find_aisle(self, name: Str) -> Int? {
+  @aisles.find_where(aisle => aisle.name == name)
+}
+
 pub fn Layout.backlog(self) -> Int { @aisles.sum(aisle => aisle.abandoned.bikes()) }
 
 // How long the backlog's oldest bike has stood, or none if there's no backlog.

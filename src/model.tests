@@ -10,6 +10,7 @@ import ./study { Plan, Study }
 
 pub data Visit { month: Int, seconds: Int, missed_train: Bool, gave_up: Bool, despite_room: Bool }
 pub data Tagging { month: Int }
+pub data Move { month: Int }
 pub data Removal { month: Int, day: Int, owner_came_back: Bool, is_backlog: Bool }
 pub type Use = free | in_use | abandoned
 pub data Counted { month: Int, aisle: Int, rack: Rack, use: Use }
@@ -21,13 +22,21 @@ pub data Remaining { month: Int, is_overdue: Bool, is_backlog: Bool }
 pub data Diary {
   visits: List<Visit> = [],
   taggings: List<Tagging> = [],
+  moves: List<Move> = [],
   removals: List<Removal> = [],
   counted: List<Counted> = [],
   remaining: List<Remaining> = [],
 }
 
-// A bike of the backlog has no rider.
-data Stay { rider: Rider?, from: Moment, until: Moment? = none, tagged: Moment? = none }
+// A bike's time in one spot. A bike of the backlog has no rider.
+data Stay {
+  rider: Rider?,
+  from: Moment,  // when it was first parked, even if that was elsewhere
+  wheeled_in: Moment? = none,
+  until: Moment? = none,
+  tagged: Moment? = none,
+}
+
 data Spot { aisle: Int, rack: Rack, depth_cm: Int, stays: List<Stay> = [] }
 
 fn Stay.is_abandoned(self) -> Bool { @rider?.returns is none }
@@ -39,9 +48,14 @@ fn Spot.stay(self) -> Stay? {
 
 // A refresh comes before anything else that happens at its moment, but never before the backlog.
 fn Spot.was_free(self, refresh: Moment) -> Bool {
-  not @stays.any(
-    stay => (stay.rider is none or stay.from < refresh) and (stay.until else refresh) >= refresh
-  )
+  not @stays.any(stay => {
+    had_come = match stay.wheeled_in {
+      some(moved) => moved < refresh
+      none => stay.rider is none or stay.from < refresh
+    }
+
+    had_come and (stay.until else refresh) >= refresh
+  })
 }
 
 fn Spot.suits(self, rider: Rider) -> Bool {
@@ -49,10 +63,14 @@ fn Spot.suits(self, rider: Rider) -> Bool {
   @rack == :lower or (@rack == :upper and rider.bike.rider_can_lift)
 }
 
+fn Spot.kind(self) -> Int {
+  [Rack.lower, Rack.upper, Rack.wide].find(@rack) else panic("there are three kinds")
+}
+
 fn Spot.is_open_to(self, rider: Rider) -> Bool { @suits(rider) and @stay() is none }
 fn Spot.end_stay(edit self, now: Moment) { @stays[@stays.size - 1].until = now }
 
-type Doing = in_corridor | nearing_spot(Int) | leaving_aisle | traveling(Int)
+type Doing = in_corridor | nearing_spot(Int) | leaving_aisle | traveling
 
 data Person {
   rider: Rider,
@@ -131,7 +149,9 @@ fn Model.act(edit self, person: Person) {
     :leaving_aisle | :in_corridor => @choose_aisle(person)
     :nearing_spot(at) if @spots[at].stay() is none => @park(person, at)
     :nearing_spot(at) => @go_down(person, @spots[at].aisle, at, @spots[at].depth_cm)
-    :traveling(at) => if @spots[at].stay()?.rider == rider { @spots[at].end_stay(person.due) }
+    :traveling => if @spots.find_where(spot => spot.stay()?.rider == rider) is some(at) {
+      @spots[at].end_stay(person.due)
+    }
   }
 }
 
@@ -203,7 +223,7 @@ fn Model.park(edit self, person: Person, at: Int) {
   on_platform = person.due + parking + walk(@spots[at].depth_cm) + @to_platform(person.at_meters)
   @note_visit(person, on_platform, gave_up: false)
   if person.rider.returns is some(returns) {
-    @people.push(Person { ..person, due: max(returns, on_platform), doing: :traveling(at) })
+    @people.push(Person { ..person, due: max(returns, on_platform), doing: :traveling })
   }
 }
 
@@ -269,6 +289,32 @@ fn Model.clear(edit self, rounds: Rounds, day: Int, noon: Moment) {
     @spots[at].end_stay(noon)
     removed += 1
   }
+
+  if day % rounds.every_days == 0 and rounds.move_to is some(name) { @wheel_to(name, day, noon) }
+}
+
+fn Model.wheel_to(edit self, name: Str, day: Int, noon: Moment) {
+  for from in @longest_stood_first() {
+    stay = @spots[from].stay() else panic("a bike waits for its turn")
+    if stay.tagged is none or @layout.aisles[@spots[from].aisle].name == name { continue }
+    var places = List<(Int, Int, Int)>()
+    for at, spot in @spots {
+      // Of the backlog, only the bikes in wide bays are cargo bikes.
+      suits = match stay.rider {
+        some(rider) => spot.suits(rider)
+        none => (spot.rack == :wide) == (@spots[from].rack == :wide)
+      }
+
+      if @layout.aisles[spot.aisle].name == name and spot.stay() is none and suits {
+        places.push((-spot.depth_cm, spot.kind(), -at))
+      }
+    }
+
+    best = places.sorted().first() else continue
+    @spots[-best.2].stays.push(Stay { ..stay, wheeled_in: noon })
+    @spots[from].end_stay(noon)
+    @diary.moves.push(Move { month: day / 28 })
+  }
 }
 
 fn Stay.is_overdue(self, rounds: Rounds, noon: Moment) -> Bool {
@@ -276,15 +322,20 @@ fn Stay.is_overdue(self, rounds: Rounds, noon: Moment) -> Bool {
 }
 
 fn Model.next_to_go(self, rounds: Rounds, noon: Moment) -> Int? {
+  @longest_stood_first()
+    .first_where(at => @spots[at].stay() is some(stay) and stay.is_overdue(rounds, noon))
+}
+
+// The spots that hold a bike.
+fn Model.longest_stood_first(self) -> List<Int> {
   var turns = List<(Moment, Int, Int, Int, Int)>()
   for at, spot in @spots {
-    if spot.stay() is some(stay) and stay.is_overdue(rounds, noon) {
-      kind = try [Rack.lower, Rack.upper, Rack.wide].find(spot.rack)
-      turns.push((stay.from, spot.aisle, spot.depth_cm, kind, at))
+    if spot.stay() is some(stay) {
+      turns.push((stay.from, spot.aisle, spot.depth_cm, spot.kind(), at))
     }
   }
 
-  (try turns.sorted().first()).4
+  turns.sorted().map(turn => turn.4)
 }
 
 // The month, counted from 1, in which a bike that's abandoned on the first morning would go.

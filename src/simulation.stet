@@ -196,8 +196,9 @@ fn Simulation.leave_bike(edit self, rider: Rider, on_platform: Moment) {
   }
 }
 
-// Staff tag bikes only on the day of a round, but remove overdue ones every day. An owner who comes
-// back counts in the month of the removal, so the last months look no kinder than they are.
+// Staff tag and move bikes only on the day of a round, but remove overdue ones every day. An owner
+// who comes back counts in the month of the removal, so the last months look no kinder than they
+// are.
 pub fn Simulation.send_staff(edit self, rounds: Rounds, day: Int) {
   claim before clearing.tag_idle_bikes(garage, used) {
     used == rounds and garage.now == (old @garage).now
@@ -226,6 +227,12 @@ pub fn Simulation.send_staff(edit self, rounds: Rounds, day: Int) {
     if is_in_backlog(bike.id) { @backlog_left -= 1 }
     was_abandoned = is_in_backlog(bike.id) or @abandoned.swap_remove(bike.id)
     @months[month].record_removal(owner_comes_back: not was_abandoned)
+  }
+
+  if rounds.is_due(day) and rounds.move_to is some(name) {
+    aisle = @layout.find_aisle(name) else panic("the study was checked for unknown aisles")
+    moves = clearing.move_tagged_bikes(edit @garage, aisle)
+    @months[month].record_moves(moves)
   }
 }
 

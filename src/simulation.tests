@@ -100,6 +100,34 @@ test "a sign that nobody reads doesn't decide who wins a dead heat" {
   expect tally_after(riders, Signage { positions: [Sign { at_meters: 10 }] }) == tally_after(riders)
 }
 
+const wheel_to_c = Rounds { every_days: 7, tag_after_days: 0, notice_days: 9, move_to: "C" }
+
+test "a sign shows the space that a moved bike has left only from its next refresh" {
+  signage = Signage { positions: [Sign { at_meters: 0 }], refresh_seconds: 60 }
+  noon = start + 12h
+  for (later, seconds) in [(59s, 24), (60s, 16)] {
+    var simulation = Simulation(three_aisles, signage, start, 1)
+    simulation.add_rider(rider(1))
+    simulation.add_rider(rider(2, noon + later))
+    simulation.run_until(noon)
+    simulation.send_staff(wheel_to_c, 0)
+    simulation.finish()
+    expect simulation.months[0].search_seconds(100) == seconds
+  }
+}
+
+test "a rider whose space is taken by a moved bike just before they reach it looks elsewhere" {
+  // The second rider enters aisle C after 24 seconds, and would reach its space after 32.
+  var simulation = Simulation(three_aisles, no_signs, start, 1)
+  simulation.add_rider(rider(1))
+  simulation.add_rider(Rider { ..rider(2, start + 12h - 30s), habit: 2 })
+  simulation.run_until(start + 12h)
+  simulation.send_staff(wheel_to_c, 0)
+  simulation.finish()
+  expect simulation.garage.aisles.map(aisle => aisle.spaces[0].parked?.bike.id)
+    == [none, BikeId(2), BikeId(1)]
+}
+
 type Days = Int where 0 <= it <= 4
 
 test "the tally agrees with the garage's own books" (
@@ -107,6 +135,7 @@ test "the tally agrees with the garage's own books" (
   tag_after_days: Days,
   notice_days: Days,
 ) {
+  move_to: Text? = each(none, "A", "C")
   var simulation = Simulation(three_aisles, no_signs, start, 1)
   for id, (day, second, days_away) in visits {
     arrives = start_of_day(day) + 8h + 1s * Int(second)
@@ -116,7 +145,7 @@ test "the tally agrees with the garage's own books" (
 
   for day in 0..15 {
     simulation.run_until(start_of_day(day) + 12h)
-    simulation.send_staff(Rounds { every_days: 1, tag_after_days, notice_days }, day)
+    simulation.send_staff(Rounds { every_days: 1, tag_after_days, notice_days, move_to }, day)
   }
 
   simulation.finish()

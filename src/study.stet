@@ -50,6 +50,14 @@ fn Study.check_aisle_names(self) {
       fail Mistake { message: "the signs \"{signs_name}\" show an unknown aisle, \"{unknown}\"" }
     }
   }
+
+  for rounds_name, rounds in @rounds {
+    if rounds.move_to is some(name) and not names.has(name) {
+      fail Mistake {
+        message: "the rounds \"{rounds_name}\" move bikes to an unknown aisle, \"{name}\"",
+      }
+    }
+  }
 }
 
 fn Study.check_backlog(self) {

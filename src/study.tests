@@ -40,6 +40,14 @@ test "a limit on removals is 1 or more, and there's none unless the file gives o
     == `"rounds.*.removals_per_day, line 49": must be 1 to 1000000`
 }
 
+test "rounds may only move bikes to an aisle that the garage has" {
+  expect Study.parse(station).rounds["weekly"].move_to is none
+  expect mistake_after(`"every_days": 7`, `"every_days": 7, "move_to": "G"`) == "no mistake"
+  name = each("Z", "g", "", "none")
+  expect mistake_after(`"every_days": 7`, "\"every_days\": 7, \"move_to\": \"{name}\"")
+    == "the rounds \"weekly\" move bikes to an unknown aisle, \"{name}\""
+}
+
 test "a backlog may fill an aisle's spaces of each kind, but no more" {
   abandon = `"wide": 20, "abandoned": { BIKES }`
   expect mistake_after(`"wide": 20`, abandon.replace("BIKES", each("", `"lower": 60, "wide": 20`)))

@@ -11,6 +11,7 @@ pub type Tally {
   pub readonly gave_up: Int = 0,
   pub readonly gave_up_needlessly: Int = 0,
   pub readonly tags: Int = 0,
+  pub readonly moves: Int = 0,
   pub readonly removals: Int = 0,
   pub readonly owners_came_back: Int = 0,  // for a bike that had been removed
   riders_by_search_seconds: Map<Int, Int> = Map(),
@@ -27,6 +28,7 @@ pub fn Tally.record(edit self, visit: Visit) {
 }
 
 pub fn Tally.record_tags(edit self, tags: Int) { @tags += tags }
+pub fn Tally.record_moves(edit self, moves: Int) { @moves += moves }
 
 pub fn Tally.record_removal(edit self, owner_comes_back: Bool) {
   @removals += 1
@@ -39,6 +41,7 @@ pub fn Tally.total(tallies: [Tally]) -> Tally {
   claim result.gave_up == tallies.sum(tally => tally.gave_up)
   claim result.gave_up_needlessly == tallies.sum(tally => tally.gave_up_needlessly)
   claim result.tags == tallies.sum(tally => tally.tags)
+  claim result.moves == tallies.sum(tally => tally.moves)
   claim result.removals == tallies.sum(tally => tally.removals)
   claim result.owners_came_back == tallies.sum(tally => tally.owners_came_back)
 
@@ -49,6 +52,7 @@ pub fn Tally.total(tallies: [Tally]) -> Tally {
     total.gave_up += tally.gave_up
     total.gave_up_needlessly += tally.gave_up_needlessly
     total.tags += tally.tags
+    total.moves += tally.moves
     total.removals += tally.removals
     total.owners_came_back += tally.owners_came_back
     for seconds, riders in tally.riders_by_search_seconds {

@@ -102,7 +102,14 @@ test "in any garage and under any plan, each rider's search ends and is counted 
   }
 
   study = Study { garage: Layout { aisles, stairs_at_meters }, trains, riders }
-  trial = Trial.play(study, plan_with(rounds, signage), 2, seed, 0)
+
+  // A study that names an unknown aisle is refused, so any name that's drawn picks a real one.
+  checked = rounds.map(drawn => Rounds {
+    ..drawn,
+    move_to: drawn.move_to.map(name => aisles[name.size % 3].name),
+  })
+
+  trial = Trial.play(study, plan_with(checked, signage), 2, seed, 0)
   expect trial.months.map(month => month.riders) == [132, 132]
 }
 
@@ -147,6 +154,7 @@ fn expect_same_month(trial: Trial, diary: Diary, month: Int) {
   }
 
   expect tally.tags == diary.taggings.count(tagging => tagging.month == month)
+  expect tally.moves == diary.moves.count(move => move.month == month)
   removals = diary.removals.filter(removal => removal.month == month)
   expect tally.removals == removals.size
   expect tally.owners_came_back == removals.count(removal => removal.owner_came_back)
@@ -167,6 +175,7 @@ fn expect_same_month(trial: Trial, diary: Diary, month: Int) {
 }
 
 type Meters = Int where 0 <= it <= 40
+type AisleNumber = Int where 0 <= it <= 2
 type Limit = Int where 1 <= it <= 3
 
 // These riders get in each other's way, and have little time or patience to spare.
@@ -190,6 +199,7 @@ test "a run agrees with the plain model" (
   refresh: u8,
   days: (Few, Few, Few)?,
   limit: Limit?,
+  move_to: AisleNumber?,
   runs_at_night: Bool,
   seed: Int,
 ) {
@@ -216,6 +226,7 @@ test "a run agrees with the plain model" (
     tag_after_days,
     notice_days,
     removals_per_day: limit,
+    move_to: move_to.map(index => "{index}"),
   })
 
   plan = plan_with(rounds, Signage { positions, refresh_seconds: Int(refresh) + 1 })
