@@ -41,13 +41,20 @@ fn search_time(tally: Tally, percent: Int) -> Text {
   "{seconds / 60}:{(seconds % 60).zero_pad(2)}"
 }
 
-fn tally_cells(tally: Tally, months: Int) -> List<Cell> {
-  [
+fn tally_cells(tally: Tally, months: Int, extras: Extras) -> List<Cell> {
+  var cells: List<Cell> = [
     figure("search", "median", search_time(tally, 50)),
     figure("search", "95%", search_time(tally, 95)),
     figure("gave", "up", mean(tally.gave_up, months)),
     figure("despite", "room", mean(tally.gave_up_needlessly, months)),
     figure("bikes", "tagged", mean(tally.tags, months)),
+  ]
+
+  if extras.has_moves {
+    cells.push(figure("bikes", "moved", mean(tally.moves, months)))
+  }
+
+  cells + [
     figure("bikes", "removed", mean(tally.removals, months)),
     figure("owner", "came back", mean(tally.owners_came_back, months)),
   ]
@@ -58,10 +65,14 @@ fn overdue_cell(leftovers: Leftovers, runs: Int) -> Cell {
 }
 
 // Which of the columns that only some studies have are in this one's reports.
-data Extras { has_limit: Bool, has_backlog: Bool }
+data Extras { has_moves: Bool, has_limit: Bool, has_backlog: Bool }
 
 fn Extras.new(study: Study) -> Extras {
-  Extras { has_limit: study.has_limit(), has_backlog: study.garage.backlog() > 0 }
+  Extras {
+    has_moves: study.has_moves(),
+    has_limit: study.has_limit(),
+    has_backlog: study.garage.backlog() > 0,
+  }
 }
 
 fn introduction(study: Study, series: Series, riders_per_month: Int) -> Text {
@@ -151,7 +162,7 @@ fn score_cells(score: Score, series: Series, extras: Extras) -> List<Cell> {
     figure("in last", "month", mean(score.last_month.missed_trains, series.runs)),
   ]
 
-  cells += tally_cells(score.total, months)
+  cells += tally_cells(score.total, months, extras)
   if extras.has_limit { cells.push(overdue_cell(score.leftovers, series.runs)) }
   if extras.has_backlog {
     day = score.days_to_clear.map(days => "{days}") else ">{series.months * days_per_month}"
@@ -210,7 +221,7 @@ fn month_cells(month: Int, trials: [Trial], extras: Extras) -> List<Cell> {
     figure("missed", "trains", mean(tally.missed_trains, trials.size)),
   ]
 
-  cells += tally_cells(tally, trials.size)
+  cells += tally_cells(tally, trials.size, extras)
   if extras.has_limit { cells.push(overdue_cell(leftovers, trials.size)) }
   if extras.has_backlog {
     cells.push(figure("backlog", "left", mean(leftovers.backlog, trials.size)))

@@ -78,6 +78,8 @@ pub fn Study.has_limit(self) -> Bool {
   @rounds.any((_, rounds) => rounds.removals_per_day is not none)
 }
 
+pub fn Study.has_moves(self) -> Bool { @rounds.any((_, rounds) => rounds.move_to is not none) }
+
 fn choices<T>(named: Map<Text, T>) -> List<Text> { [without] + named.keys() }
 
 // Whether the plan has the signs and the rounds that the file gives under its two names.
