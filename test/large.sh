@@ -63,3 +63,26 @@ END
 "$PROGRAM" clogged.json --months 1 --runs 1 > out
 grep -qF 'from a backlog of 3,000,000 abandoned bikes' out
 grep -qE '^none +army .* 3000000\.0 +2000000\.0 +0\.0 +1000000\.0 +>28$' out
+
+# One full aisle is wheeled into another, apart from the last bike, which finds no place.
+racks="\"lower\": $most, \"upper\": $most"
+cat > wheeled.json <<END
+{
+  "garage": {
+    "aisles": [
+      {
+        "name": "A", "at_meters": 0, "length_meters": $most, $racks, "wide": $most,
+        "abandoned": { $racks, "wide": $most, "days": $most }
+      },
+      { "name": "Z", "at_meters": $most, "length_meters": $most, $racks, "wide": $((most - 1)) }
+    ]
+  },
+  "trains": [{ "leaves": "00:00" }],
+  "riders": {},
+  "rounds": {
+    "back": { "every_days": 14, "tag_after_days": $most, "notice_days": $most, "move_to": "Z" }
+  }
+}
+END
+"$PROGRAM" wheeled.json --rounds back --months 1 --runs 1 > out
+grep -qE '^ +1 .* 3000000\.0 +2999999\.0 +0\.0 +0\.0 +3000000\.0$' out
