@@ -1,7 +1,7 @@
 // The staff's rounds. They see how long a bike has stood, but not whether its owner will be back.
 import ./bikes { Bike, BikeId, Rack }
 import ./calendar { one_day }
-import ./garage { Aisle, Garage, Parked, Place, is_before, parked_at }
+import ./garage { Aisle, Garage, Parked, Place, has_same_bikes, is_before, parked_at }
 import ./layout { Amount, PositiveAmount }
 
 pub data Rounds {
@@ -114,8 +114,24 @@ pub fn remove_overdue_bikes(edit garage: Garage, rounds: Rounds) -> List<Bike> {
   removed
 }
 
+spec fn is_to_move(garage: Garage, place: Place, aisle: Int) -> Bool {
+  place.aisle != aisle and parked_at(garage, place)?.tag is not none
+}
+
+// Whether the aisle has a free space that suits the bike in this place.
+spec fn has_room(garage: Garage, place: Place, aisle: Int) -> Bool {
+  parked = parked_at(garage, place) else return false
+  target = garage.aisles.get(aisle) else return false
+  any space in target.spaces { space.parked is none and parked.bike.can_use(space.rack) }
+}
+
 // The tagged bikes that stand outside this aisle, in the order in which they'd be removed.
 fn moving_queue(garage: Garage, aisle: Int) -> List<Place> {
+  claim every place: Place { result.has(place) == is_to_move(garage, place, aisle) }
+  claim every later in 0..result.size {
+    every earlier in 0..later { goes_before(garage, result[earlier], result[later]) }
+  }
+
   garage.places()
     .filter(place => place.aisle != aisle and garage.space(place).parked?.tag is not none)
     .sorted_by(place => turn(garage, place))
@@ -125,32 +141,106 @@ fn moving_queue(garage: Garage, aisle: Int) -> List<Place> {
 // whole aisle for each bike.
 type FarEnd { spaces: List<Int?> }
 
+// Each space that's kept is a free one of its kind, and no other such lies beyond it.
+spec fn FarEnd.describes(self, aisle: Aisle) -> Bool {
+  are_free = every kind, kept in @spaces {
+    if kept is some(last) {
+      aisle.spaces.get(last) is some(space) and space.parked is none and Int(space.rack) == kind
+    }
+  }
+
+  @spaces.size == 3 and are_free and every index, space in aisle.spaces {
+    if space.parked is none { @spaces[Int(space.rack)] is some(last) and index <= last }
+  }
+}
+
 fn FarEnd.new(aisle: Aisle) -> FarEnd {
+  claim result.describes(aisle)
+
   FarEnd { spaces: Rack.all.map(rack => aisle.last_free_space(rack, aisle.spaces.size)) }
 }
 
 // Of spaces that are equally far in, this picks the kind that comes first.
 fn FarEnd.space_for(self, bike: Bike, aisle: Aisle) -> Int? {
+  proved require @describes(aisle)
+  claim if result is some(space) { @spaces.has(space) and aisle.spaces[space].accepts(bike) }
+  claim if result is none {
+    every space in aisle.spaces { not space.accepts(bike) }
+  }
+
   Rack.all
     .filter_map(rack => if bike.can_use(rack) { @spaces[Int(rack)] } else { none })
     .max_by(space => aisle.spaces[space].depth_cm)
 }
 
-// Call this when a bike has taken the space that `space_for` gave.
-fn FarEnd.pass(edit self, taken: Int, aisle: Aisle) {
-  rack = aisle.spaces[taken].rack
-  @spaces[Int(rack)] = aisle.last_free_space(rack, taken)
+// Wheels one bike to the far end of the aisle. Returns false if it finds no place there.
+fn wheel_in(edit garage: Garage, from: Place, aisle: Int, edit far_end: FarEnd) -> Bool {
+  proved require garage.aisles.get(aisle) is some(target) and far_end.describes(target)
+  proved require is_to_move(garage, from, aisle)
+  claim garage.aisles.get(aisle) is some(target) and far_end.describes(target)
+
+  // Only tagged bikes are moved, and only into this aisle.
+  claim before Garage.move_bike(racks, moved, to) {
+    is_to_move(racks, moved, aisle) and to.aisle == aisle
+  }
+
+  claim result == has_room(old garage, from, aisle)
+  claim has_same_bikes(garage, old garage)
+  claim every other: Place {
+    other.aisle == aisle
+      or parked_at(garage, other)
+        == if result and other == from { none } else { parked_at(old garage, other) }
+  }
+
+  claim every other: Place {
+    if other.aisle != aisle and has_room(garage, other, aisle) {
+      has_room(old garage, other, aisle)
+    }
+  }
+
+  space = far_end.space_for(parked_in(garage, from).bike, garage.aisles[aisle]) else return false
+  garage.move_bike(from, Place { aisle, space })
+  rack = garage.aisles[aisle].spaces[space].rack
+  far_end.spaces[Int(rack)] = garage.aisles[aisle].last_free_space(rack, space)
+  true
 }
 
 // Staff wheel tagged bikes into this aisle, and fill it from its far end. Returns how many.
 pub fn move_tagged_bikes(edit garage: Garage, aisle: Int) -> Int {
+  claim has_same_bikes(garage, old garage)
+
+  // A bike is left behind only if no free space there suits it.
+  claim every left: Place {
+    if is_to_move(garage, left, aisle) { not has_room(garage, left, aisle) }
+  }
+
+  // It never loses a space to one that should have come after it.
+  claim before wheel_in(racks, from, target, _) {
+    target == aisle and every left: Place {
+      if is_to_move(racks, left, aisle) and goes_before(racks, left, from) {
+        not has_room(racks, left, aisle)
+      }
+    }
+  }
+
+  queue = moving_queue(garage, aisle)
   var far_end = FarEnd(garage.aisles[aisle])
   var moves = 0
-  for from in moving_queue(garage, aisle) {
-    space = far_end.space_for(parked_in(garage, from).bike, garage.aisles[aisle]) else continue
-    garage.move_bike(from, Place { aisle, space })
-    far_end.pass(space, garage.aisles[aisle])
-    moves += 1
+  for index, from in queue {
+    invariant has_same_bikes(garage, old garage)
+    invariant garage.aisles.get(aisle) is some(target) and far_end.describes(target)
+    invariant every place in queue[index..] {
+      parked_at(garage, place) == parked_at(old garage, place)
+    }
+
+    invariant every left: Place {
+      if is_to_move(garage, left, aisle) {
+        parked_at(garage, left) == parked_at(old garage, left)
+          and (queue[index..].has(left) or not has_room(garage, left, aisle))
+      }
+    }
+
+    if wheel_in(edit garage, from, aisle, edit far_end) { moves += 1 }
   }
 
   moves

@@ -291,6 +291,14 @@ pub spec fn Garage.holds(self, id: BikeId) -> Bool {
   any place: Place { id_at(self, place) == id }
 }
 
+// No bike has come or gone, and none was counted as if it had.
+pub spec fn has_same_bikes(garage: Garage, before: Garage) -> Bool {
+  garage.arrivals == before.arrivals
+    and garage.departures == before.departures
+    and garage.removals == before.removals
+    and every id: BikeId { garage.holds(id) == before.holds(id) }
+}
+
 // Returns false if the space is taken or doesn't suit the bike.
 pub fn Garage.park(edit self, place: Place, bike: Bike) -> Bool {
   proved require not @holds(bike.id) and not is_in_backlog(bike.id)
@@ -345,7 +353,10 @@ pub fn Garage.tag(edit self, place: Place, notice: Duration) -> Bool {
 
 // Staff wheel a bike to a free space that suits it.
 pub fn Garage.move_bike(edit self, from: Place, to: Place) {
-  require @space(from).parked is some(parked) and @space(to).accepts(parked.bike)
+  proved require parked_at(self, from) is some(parked)
+    and @aisles.get(to.aisle) is some(aisle)
+    and aisle.spaces.get(to.space) is some(space)
+    and space.accepts(parked.bike)
 
   // It keeps its tag and the time that it has stood, and no other bike is touched.
   claim parked_at(old self, to) is none and parked_at(self, from) is none
@@ -354,7 +365,7 @@ pub fn Garage.move_bike(edit self, from: Place, to: Place) {
     other == from or other == to or parked_at(self, other) == parked_at(old self, other)
   }
 
-  claim @arrivals == old @arrivals and @departures == old @departures and @removals == old @removals
+  claim has_same_bikes(self, old self)
 
   moved = @space(from).parked else panic("the space holds a bike")
   @aisles[from.aisle].put(from.space, none)

@@ -27,14 +27,17 @@ Options is cli.Cli {
   study as "STUDY", signs as "--signs NAME", rounds as "--rounds NAME"
 }
 
-// Nothing goes round the functions whose claims say how a bike is parked, collected, tagged and
-// removed.
+// Nothing goes round the functions whose claims say how a bike is parked, collected, tagged, moved
+// and removed.
 claim never uses Garage.park except [Search.step]
 claim never uses Garage.collect except [Simulation.run_next_event]
 claim never uses Garage.tag except [clearing.tag_idle_bikes]
 claim never uses clearing.tag_idle_bikes except [Simulation.send_staff]
 claim never uses Garage.remove_if_overdue except [clearing.remove_overdue_bikes]
 claim never uses clearing.remove_overdue_bikes except [Simulation.send_staff]
+claim never uses Garage.move_bike except [clearing.wheel_in]
+claim never uses clearing.wheel_in except [clearing.move_tagged_bikes]
+claim never uses clearing.move_tagged_bikes except [Simulation.send_staff]
 claim never uses Simulation.send_staff except [Trial.play]
 
 // With no clock or other port to draw on, the same file and options always give the same report.

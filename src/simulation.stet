@@ -213,6 +213,15 @@ pub fn Simulation.send_staff(edit self, rounds: Rounds, day: Int) {
     used == rounds and garage.now == (old @garage).now
   }
 
+  // They move bikes once in a round, after the removals, and to the aisle that these rounds name.
+  claim clearing.move_tagged_bikes.calls.size
+    == if day % rounds.every_days == 0 and rounds.move_to is not none { 1 } else { 0 }
+  claim before clearing.move_tagged_bikes(garage, aisle) {
+    clearing.remove_overdue_bikes returned _
+      and garage.now == (old @garage).now
+      and rounds.move_to == (old @layout).aisles.get(aisle)?.name
+  }
+
   month = month_of(@garage.now)
   if rounds.is_due(day) {
     tags = clearing.tag_idle_bikes(edit @garage, rounds)
