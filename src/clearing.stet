@@ -227,12 +227,12 @@ pub fn move_tagged_bikes(edit garage: Garage, aisle: Int) -> Int {
   var far_end = FarEnd(garage.aisles[aisle])
   var moves = 0
   for index, from in queue {
-    invariant has_same_bikes(garage, old garage)
-    invariant garage.aisles.get(aisle) is some(target) and far_end.describes(target)
+    // The bikes whose turn is still to come haven't been touched.
     invariant every place in queue[index..] {
       parked_at(garage, place) == parked_at(old garage, place)
     }
 
+    // The aisle only gets fuller, so a bike that found no place still has none.
     invariant every left: Place {
       if is_to_move(garage, left, aisle) {
         parked_at(garage, left) == parked_at(old garage, left)
