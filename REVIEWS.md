@@ -62,3 +62,72 @@ These follow README.md or NOTES.md, but could mislead a manager.
 
 Also tried, and harmless: a backlog with `days` 0 beside a midnight train, and a warning whose month
 is beyond what `--months` allows.
+
+## 2027-01-08, a second review, at 3814cc2
+Another bug of speed, and a sentence of README.md that `move_to` made false. No wrong figure and no
+panic. The code is the same as above, so that review's bug is still open.
+
+### What was tried
+- The draws of riders, which the first review took on trust. Nine studies whose means can be worked
+  out by hand, over 400 runs or more, covered the trains' weights, the five percentages, the ranges
+  and the times of return. All agreed.
+- 600 random studies, each said in ways that should agree: a sign split by aisle, doubled or never
+  passed, a limit never reached, a plan alone or among others, its ranking against its months, and
+  2 months against 3. All agreed. So did one core against four, and a file against a pipe.
+- Extreme seeds, 1,000 trains, a million commuters a day (71 s and 474 MB for one month of one run),
+  long aisles, riders who never lose patience, and riders who all come at once.
+
+### Bug 1: riders who are all equally early make a large garage take minutes
+This writes a garage of three long aisles, with the riders of the first review's bug. Its two
+arguments are the ends of `early_seconds`:
+
+    import json, sys
+    aisles = [{"name": str(n), "at_meters": 30 * n, "length_meters": 200, "lower": 2000, "upper": 2000, "wide": 160}
+              for n in (1, 2, 3)]
+    print(json.dumps({
+      "garage": {"aisles": aisles},
+      "trains": [{"leaves": t} for t in ["07:00", "07:30", "08:00", "08:30"]],
+      "riders": {"commuters_per_weekday": 9000, "usual_aisle_percent": 80,
+                 "early_seconds": {"min": int(sys.argv[1]), "max": int(sys.argv[2])}}}))
+
+`tmp/main halls.json` plays its one plan, with no signs or rounds. On four cores:
+
+| `early_seconds` | Time |
+|-|-|
+| 180 to 720 | 10 s |
+| 300 to 360 | 13 s |
+| 300 to 300 | 2 min 1 s |
+
+The right answer is each report in seconds. "Everyone comes five minutes early" is a natural guess
+for a manager with no counts, and all three have the same number of visits, the same search times and
+nearly as many riders who gave up. A ranking pays that time again for each plan. With 300 to 300,
+ten aisles of 1,250 spaces take 42 s, and examples/station.json takes 24 s in place of 5 s.
+
+### Bug 2: README.md says that rounds which removed no bike tie with `none`
+Give examples/station.json no signs, and rounds of `every_days` 28, `tag_after_days` 21, `notice_days`
+365 and `"move_to": "G"`. The report says that they "removed no bike", and names them `First`, with
+649.5 missed trains against 1058.0 for `none`. README.md says "Such rounds tie with `none`". The
+figures are right, since moving bikes frees spaces, so it's the sentence that's wrong.
+
+### For the owner to decide
+These break no rule of README.md or NOTES.md, but could mislead a manager. They're numbered on from
+the list above.
+
+5. **The order of the aisles in the file can decide the ranking.** Give examples/station.json no
+   signs, and each aisle `"abandoned": {"lower": 40, "days": 100}`. Compare its monthly rounds at 2
+   removals a day with a copy at 40 a day and `notice_days` 70. The first wins, by 1316.4 missed
+   trains to 1336.6. List the same aisles from H to A, and it loses, by 1924.9 to 1369.9. Staff take
+   bikes of equal age in the file's order, which README.md says only among the proofs.
+6. **Signs refresh in step with a regular timetable.** In examples/station.json with no rounds,
+   entrance signs with `refresh_seconds` of 600, 900 and 1800 have the very same row, with 302.5 missed
+   trains. Move every train 5 minutes earlier, and 1800 gives 272.5 while 1799 gives 296.0. Refreshes
+   are counted from the first midnight in every run, so more runs don't even it out. Neither
+   README.md nor NOTES.md says when they fall.
+7. **A tiny aisle is the usual one for as many riders as a large one.** Add an aisle of 4 lower spaces,
+   5 meters long and at 200 meters, to examples/station.json. With monthly rounds, missed trains rise
+   from 158.4 to 192.9 with the `entrance` sign, and from 158.8 to 220.3 with `per-aisle`. Neither
+   README.md nor NOTES.md says how a usual aisle is picked.
+8. **A full garage can show a short search time.** A rider who gives up at an entrance sign counts
+   as a search of 0:00. Give examples/backlog.json that sign and 1,100 commuters. With no rounds, over
+   14,000 riders a month park in the street, and the median is 0:29, the same as with the contractor.
+   It's 3:05 with no sign, where as many give up.
