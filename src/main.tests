@@ -810,8 +810,7 @@ test "signs count the backlog's spaces as taken from the start" with scenarios {
   )
 }
 
-test "bikes of one age go by their aisles' order in the file, and then from the corridor"
-    with scenarios {
+test "bikes of one age go from the entrance inward, and then from the corridor" with scenarios {
   aisles = [
     `{ "name": "Far", "at_meters": 30, "length_meters": 8, "lower": 2, "upper": 2, "wide": 2, "abandoned": { "lower": 1, "upper": 1, "wide": 1 } }`,
     `{ "name": "Near", "at_meters": 10, "length_meters": 8, "lower": 2, "upper": 2, "wide": 2, "abandoned": { "lower": 2, "upper": 1, "wide": 2 } }`,
@@ -837,8 +836,8 @@ test "bikes of one age go by their aisles' order in the file, and then from the 
 
                                                       free   free  free
     aisle  spaces                                    lower  upper  wide
-    Far    ........................................    2.0    2.0   2.0
-    Near   xxxxxxxxxxxxxxxxxxxx....................    1.0    2.0   0.0
+    Far    xxxxxxxxxxxxxxxxxxxx....................    1.0    1.0   1.0
+    Near   ........................................    2.0    2.0   2.0
 
     """
   expect_report(
@@ -1066,15 +1065,15 @@ test "later rounds move the bikes that found no place, and new spaces settle tie
 
             bikes    of them  missed  search  search  gave  despite   bikes  bikes    bikes      owner  overdue  backlog
     month  inside  abandoned  trains  median     95%    up     room  tagged  moved  removed  came back  waiting     left
-        1    39.0       39.0     0.0       -       -   0.0      0.0    50.0    6.0     14.0        0.0     36.0     36.0
-        2    11.0       11.0     0.0       -       -   0.0      0.0     0.0   10.0     28.0        0.0      8.0      8.0
+        1    39.0       39.0     0.0       -       -   0.0      0.0    50.0    5.0     14.0        0.0     36.0     36.0
+        2    11.0       11.0     0.0       -       -   0.0      0.0     0.0    0.0     28.0        0.0      8.0      8.0
 
     The aisles at the last count: x is abandoned, # is in use and . is free.
 
                                                       free   free  free
     aisle  spaces                                    lower  upper  wide
-    Z      ........................................    5.0      -     -
-    A      xxxxxxxxx...............................   39.0      -     -
+    Z      xxxxxxxxxxxxxxxxxxxxxxxxxxxxxxxxxxxxxxxx    0.0      -     -
+    A      xxxxx...................................   44.0      -     -
 
     """
   expect_report(study, "--months 2 --runs 2 --rounds back", stdout)
@@ -1222,4 +1221,155 @@ test "the bikes moved agree with the model, and are shown even for rounds that m
       expect lines[9 + month].words().get(9) == mean(moves.count(move => move.month == month))
     }
   })
+}
+
+fn tireless_riders(commuters: Int, early_seconds: Int = 150) -> Text {
+  steady_riders(commuters, early_seconds)
+    .replace(`"min": 200, "max": 200`, `"min": 600, "max": 600`)
+}
+
+test "staff clear the aisle nearest the entrance first, wherever the file lists it" with scenarios {
+  aisles: List<Str> = [
+    `{ "name": "East", "at_meters": 90, "length_meters": 10, "lower": 40, "abandoned": { "lower": 30, "days": 100 } }`,
+    `{ "name": "West", "at_meters": 5, "length_meters": 10, "lower": 10, "abandoned": { "lower": 10, "days": 100 } }`,
+  ]
+
+  rounds = [
+    `"handcart": { "every_days": 28, "tag_after_days": 21, "notice_days": 0, "removals_per_day": 1 }`,
+    `"contractor": { "every_days": 28, "tag_after_days": 21, "notice_days": 14, "removals_per_day": 40 }`,
+  ]
+
+  listed = if each(false, true) { aisles.reversed() } else { aisles }
+  study = study_of(listed, rounds, tireless_riders(4))
+  stdout = """
+    50 spaces, and 80 visits a month.
+    2 runs of 2 months from a backlog of 40 abandoned bikes, with seed 1.
+    Counts are means for a month of 28 days. Times are minutes:seconds.
+
+                       missed  in last  search  search  gave  despite   bikes    bikes      owner  overdue  cleared
+    signs  rounds      trains    month  median     95%    up     room  tagged  removed  came back  waiting   on day
+    none   handcart       5.0      0.0    0:06    1:34   0.0      0.0    20.0     20.0        0.0      0.0       40
+    none   contractor    22.0      0.0    0:06    1:35   0.0      0.0    20.0     20.0        0.0      0.0       15
+    none   none          80.0     80.0    1:34    1:35   0.0      0.0     0.0      0.0        0.0      0.0      >56
+
+    First: signs "none" with rounds "handcart".
+    Next: signs "none" with rounds "contractor".
+    Run by run on missed trains, the first won 2, lost 0 and tied 0.
+
+    """
+  expect_report(study, "--months 2 --runs 2", stdout)
+}
+
+test "older bikes go first, and then aisles equally far in go by name" with scenarios {
+  aisles = [
+    `{ "name": "9", "at_meters": 10, "length_meters": 10, "lower": 20, "abandoned": { "lower": 20, "days": 50 } }`,
+    `{ "name": "10", "at_meters": 10, "length_meters": 10, "lower": 20, "abandoned": { "lower": 20, "days": 50 } }`,
+    `{ "name": "1", "at_meters": 30, "length_meters": 10, "lower": 20, "abandoned": { "lower": 3, "days": 51 } }`,
+  ]
+
+  rounds = [
+    `"handcart": { "every_days": 28, "tag_after_days": 21, "notice_days": 0, "removals_per_day": 1 }`,
+  ]
+
+  stdout = """
+    60 spaces, and 0 visits a month.
+    2 runs of 1 month from a backlog of 43 abandoned bikes, with seed 1.
+    Counts are means for a month of 28 days. Times are minutes:seconds.
+
+    The months under signs "none" with rounds "handcart".
+    The racks are counted at noon on each month's last Friday.
+
+            bikes    of them  missed  search  search  gave  despite   bikes    bikes      owner  overdue  backlog
+    month  inside  abandoned  trains  median     95%    up     room  tagged  removed  came back  waiting     left
+        1    18.0       18.0     0.0       -       -   0.0      0.0    43.0     28.0        0.0     15.0     15.0
+
+    The aisles at the last count: x is abandoned, # is in use and . is free.
+
+                                                      free   free  free
+    aisle  spaces                                    lower  upper  wide
+    9      xxxxxxxxxxxxxxxxxxxxxxxxxxxxxxxxxxxx....    2.0      -     -
+    10     ........................................   20.0      -     -
+    1      ........................................   20.0      -     -
+
+    """
+  expect_report(
+    study_of(aisles, rounds, tireless_riders(0)),
+    "--months 1 --runs 2 --rounds handcart",
+    stdout,
+  )
+}
+
+test "riders try aisles that are equally far in by name" with scenarios {
+  aisles = [
+    `{ "name": "right", "at_meters": 10, "length_meters": 10, "lower": 8 }`,
+    `{ "name": "left", "at_meters": 10, "length_meters": 20, "lower": 4 }`,
+  ]
+
+  stdout = """
+    12 spaces, and 100 visits a month.
+    2 runs of 2 months from an empty garage, with seed 1.
+    Counts are means for a month of 28 days. Times are minutes:seconds.
+
+    The months under signs "none" with rounds "none".
+    The racks are counted at noon on each month's last Friday.
+
+            bikes    of them  missed  search  search  gave  despite   bikes    bikes      owner
+    month  inside  abandoned  trains  median     95%    up     room  tagged  removed  came back
+        1     5.0        0.0     0.0    0:20    0:41   0.0      0.0     0.0      0.0        0.0
+        2     5.0        0.0     0.0    0:20    0:41   0.0      0.0     0.0      0.0        0.0
+
+    The aisles at the last count: x is abandoned, # is in use and . is free.
+
+                                                      free   free  free
+    aisle  spaces                                    lower  upper  wide
+    right  #####...................................    7.0      -     -
+    left   ########################################    0.0      -     -
+
+    """
+  expect_report(
+    study_of(aisles, [], tireless_riders(5)),
+    "--months 2 --runs 2 --signs none",
+    stdout,
+  )
+}
+
+test "of bikes of one age, those nearest the entrance are moved first" with scenarios {
+  aisles = [
+    `{ "name": "A", "at_meters": 60, "length_meters": 10, "lower": 5 }`,
+    `{ "name": "B", "at_meters": 20, "length_meters": 10, "lower": 4, "abandoned": { "lower": 4, "days": 50 } }`,
+    `{ "name": "C", "at_meters": 5, "length_meters": 10, "lower": 4, "abandoned": { "lower": 4, "days": 50 } }`,
+  ]
+
+  rounds = [
+    `"wheeled": { "every_days": 28, "tag_after_days": 21, "notice_days": 40, "move_to": "A" }`,
+  ]
+
+  stdout = """
+    13 spaces, and 40 visits a month.
+    2 runs of 1 month from a backlog of 8 abandoned bikes, with seed 1.
+    Counts are means for a month of 28 days. Times are minutes:seconds.
+
+    The months under signs "none" with rounds "wheeled".
+    The racks are counted at noon on each month's last Friday.
+
+            bikes    of them  missed  search  search  gave  despite   bikes  bikes    bikes      owner  backlog
+    month  inside  abandoned  trains  median     95%    up     room  tagged  moved  removed  came back     left
+        1    10.0        8.0     2.0    0:08    0:08   0.0      0.0     8.0    3.0      0.0        0.0      8.0
+
+    The aisles at the last count: x is abandoned, # is in use and . is free.
+
+                                                      free   free  free
+    aisle  spaces                                    lower  upper  wide
+    A      xxxxxxxxxxxxxxxxxxxxxxxx................    2.0      -     -
+    B      xxxxxxxxxxxxxxxxxxxxxxxxxxxxxxxxxxxxxxxx    0.0      -     -
+    C      xxxxxxxxxx####################..........    1.0      -     -
+
+    Rounds "wheeled" removed no bike. The first of the backlog would go in month 2, so raise --months.
+
+    """
+  expect_report(
+    study_of(aisles, rounds, tireless_riders(2, 120)),
+    "--months 1 --runs 2 --rounds wheeled",
+    stdout,
+  )
 }
