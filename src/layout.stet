@@ -44,6 +44,15 @@ pub data Layout {
   street_seconds: Amount = 300,   // to leave a bike outside, and get back to the entrance
 }
 
+// The aisles go from the entrance inward, and those that are equally far in go by name.
+pub spec fn Layout.is_in_order(self) -> Bool {
+  every later, far in @aisles {
+    every near in @aisles[..later] {
+      near.at_meters < far.at_meters or (near.at_meters == far.at_meters and near.name <= far.name)
+    }
+  }
+}
+
 pub fn Layout.find_aisle(self, name: Str) -> Int? {
   @aisles.find_where(aisle => aisle.name == name)
 }

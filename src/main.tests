@@ -1,4 +1,5 @@
 // These tests run the real main on a simulated machine.
+import random
 import server/scenarios { CommandResult, run_command }
 import ./bikes { Rack }
 import ./model { Counted, Diary }
@@ -1372,4 +1373,66 @@ test "of bikes of one age, those nearest the entrance are moved first" with scen
     "--months 1 --runs 2 --rounds wheeled",
     stdout,
   )
+}
+
+fn busy_study(aisles: [Text], stairs_at_meters: Int) -> Text {
+  """
+    \{
+      "garage": \{ "stairs_at_meters": {stairs_at_meters}, "aisles": [{aisles.join(", ")}] },
+      "trains": [\{ "leaves": "08:00" }],
+      "riders": \{
+        "commuters_per_weekday": 5,
+        "cargo_bikes_per_weekday": 1,
+        "usual_aisle_percent": 50,
+        "never_return_percent": 10,
+        "early_seconds": \{ "min": 100, "max": 200 }
+      },
+      "signs": \{ "door": \{ "positions": [\{ "at_meters": 0, "shows": ["9", "b"] }] } },
+      "rounds": \{
+        "cart": \{
+          "every_days": 7, "tag_after_days": 3, "notice_days": 5, "removals_per_day": 1, "move_to": "b"
+        }
+      }
+    }
+    """
+}
+
+type Spaces = Int where 0 <= it <= 3
+
+// The aisles are often equally far in, or as far from the stairs, and their backlogs equally old.
+test "the order of the aisles in the file changes only the order of the picture's rows" (
+  shapes: [(Spaces, Spaces, Spaces, Spaces, Bool); 4],
+  stairs: Spaces,
+  seed: u32,
+) with scenarios {
+  names: List<Str> = ["9", "10", "b", "B"]
+  aisles = List.filled_by(4, index => {
+    (mark, lower, upper, wide, has_backlog) = shapes[index]
+    """
+      \{
+        "name": "{names[index]}", "at_meters": {10 * mark}, "length_meters": {10 + 5 * index},
+        "lower": {lower}, "upper": {upper}, "wide": {wide},
+        "abandoned": \{ "lower": {if has_backlog { lower } else { 0 }}, "days": 9 }
+      }
+      """
+  })
+
+  var order: List<Int> = [0, 1, 2, 3], rng = random.new(seed)
+  rng.shuffle(edit order)
+  listed = busy_study(aisles, 10 * stairs)
+  shuffled = busy_study(order.map(index => aisles[index]), 10 * stairs)
+  with_tool(() => {
+    scenarios.write_file("listed", listed)
+    scenarios.write_file("shuffled", shuffled)
+    options = "--months 1 --runs 1 --seed {seed}"
+    expect run_command("shuffled {options}") == run_command("listed {options}")
+
+    one_plan = "{options} --signs door --rounds cart"
+    printed = run_command("listed {one_plan}").stdout
+    lines = printed.lines()
+    rows = lines[15..19]
+    expect rows.map(row => row.cut(' ').0) == names
+    expect run_command("shuffled {one_plan}").stdout.lines()
+      == lines[..15] + order.map(index => rows[index]) + lines[19..]
+  })
 }

@@ -91,7 +91,13 @@ data Model {
 // Every rider has to arrive less than a day before their train.
 pub fn play(study: Study, plan: Plan, months: Int, seed: Int, run: Int) -> Diary {
   var crowd = Crowd(study.riders, study.trains, seed, run)
-  var model = Model { layout: study.garage, signage: plan.signage, spots: spots_of(study.garage) }
+
+  // Aisles are numbered from the entrance, and then by the code points of their names.
+  aisles = study.garage.aisles.sorted_by(
+    aisle => (aisle.at_meters, aisle.name.char_list().map(char => Int(char)))
+  )
+  layout = Layout { ..study.garage, aisles }
+  var model = Model { layout, signage: plan.signage, spots: spots_of(layout) }
   model.admit(crowd.draw_day(0))
   for day in 0..28 * months {
     noon = Moment.epoch() + 24h * day + 12h

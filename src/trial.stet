@@ -50,6 +50,9 @@ fn Trial.play(study: Study, plan: Plan, months: Months, seed: Int, run: Int) -> 
   // Every run of every plan begins with the study's own garage, and so with its backlog.
   claim before Simulation.new(layout, _, _, _) { layout == study.garage }
 
+  // Staff and riders settle ties by the aisles' numbers, which mustn't come from the file's order.
+  claim before Simulation.new(layout, _, _, _) { layout.is_in_order() }
+
   // The staff come at noon on each day of the run, and are told which day it is.
   claim Simulation.send_staff.calls.size == if plan.rounds is none { 0 } else { 28 * months }
   claim before Simulation.send_staff(simulation, _, day) {

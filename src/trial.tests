@@ -191,6 +191,9 @@ const rush = Mix {
   patience_seconds: Range { min: 10, max: 150 },
 }
 
+// These are out of order. By UTF-16, the bicycle would come before the tilde.
+const aisle_names: List<Text> = ["\u{1f6b2}", "9", "\u{ff5e}", "10"]
+
 test "a run agrees with the plain model" (
   shapes: [(Meters, Meters, Few, Few, Few); 3],
   backlog: [(Few, Few, Few, Few); 3]?,
@@ -213,12 +216,13 @@ test "a run agrees with the plain model" (
       days: bikes.3,
     }
 
-    AisleLayout { name: "{index}", at_meters, length_meters, lower, upper, wide, abandoned }
+    name = aisle_names[index]
+    AisleLayout { name, at_meters, length_meters, lower, upper, wide, abandoned }
   })
 
   positions = signs.filter_map(sign => {
     (at_meters, shown) = try sign
-    Sign { at_meters, shows: shown.map(indexes => indexes.map(index => "{index}")) }
+    Sign { at_meters, shows: shown.map(indexes => indexes.map(index => aisle_names[index])) }
   })
 
   rounds = days.map(((gap, tag_after_days, notice_days)) => Rounds {
@@ -226,7 +230,7 @@ test "a run agrees with the plain model" (
     tag_after_days,
     notice_days,
     removals_per_day: limit,
-    move_to: move_to.map(index => "{index}"),
+    move_to: move_to.map(index => aisle_names[index]),
   })
 
   plan = plan_with(rounds, Signage { positions, refresh_seconds: Int(refresh) + 1 })
