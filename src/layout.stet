@@ -53,6 +53,19 @@ pub spec fn Layout.is_in_order(self) -> Bool {
   }
 }
 
+// Only the order of their aisles may differ.
+pub spec fn Layout.is_same_garage(self, other: Layout) -> Bool {
+  is_permutation(@aisles, other.aisles) and self == Layout { ..other, aisles: @aisles }
+}
+
+// The same garage, with its aisles in the order that settles ties. Text is compared by its UTF-8,
+// which is in the order of its code points.
+pub fn Layout.in_order(self) -> Layout {
+  claim result.is_in_order() and result.is_same_garage(self)
+
+  Layout { ..self, aisles: @aisles.sorted_by(aisle => (aisle.at_meters, aisle.name[..])) }
+}
+
 pub fn Layout.find_aisle(self, name: Str) -> Int? {
   @aisles.find_where(aisle => aisle.name == name)
 }

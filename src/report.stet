@@ -188,9 +188,13 @@ pub fn close_up(study: Study, series: Series, plan: Plan, trials: [Trial]) -> Te
   proved require every trial in trials { trial.plan == plan }
 
   extras = Extras(study)
-  aisles = study.garage.aisles
-  aisle_rows = List.filled_by(aisles.size, index => {
-    aisle_cells(aisles[index], trials.map(trial => trial.censuses[series.months - 1].aisles[index]))
+
+  // The picture keeps to the file's order, which may not be the one that the aisles were played in.
+  var numbers = Map<Text, Int>()
+  for number, aisle in study.garage.in_order().aisles { numbers[aisle.name] = number }
+  aisle_rows = study.garage.aisles.map(aisle => {
+    number = numbers[aisle.name]
+    aisle_cells(aisle, trials.map(trial => trial.censuses[series.months - 1].aisles[number]))
   })
 
   sections: List<Text> = [

@@ -246,7 +246,7 @@ pub fn Simulation.send_staff(edit self, rounds: Rounds, day: Int) {
 }
 
 pub data AisleUse { in_use: Int, abandoned: Int, free: RackCounts }
-pub data Census { aisles: List<AisleUse> }
+pub data Census { aisles: List<AisleUse> }  // in the order of the layout that was played
 
 pub fn Simulation.census(self) -> Census {
   // The bikes that are counted are the backlog and those that were parked, less those that

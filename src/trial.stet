@@ -48,7 +48,7 @@ fn Trial.play(study: Study, plan: Plan, months: Months, seed: Int, run: Int) -> 
   claim before Simulation.new(_, signage, _, _) { signage == plan.signage }
 
   // Every run of every plan begins with the study's own garage, and so with its backlog.
-  claim before Simulation.new(layout, _, _, _) { layout == study.garage }
+  claim before Simulation.new(layout, _, _, _) { layout.is_same_garage(study.garage) }
 
   // Staff and riders settle ties by the aisles' numbers, which mustn't come from the file's order.
   claim before Simulation.new(layout, _, _, _) { layout.is_in_order() }
@@ -70,7 +70,7 @@ fn Trial.play(study: Study, plan: Plan, months: Months, seed: Int, run: Int) -> 
   var censuses = List<Census>()
   var leftovers = List<Leftovers>()
   var days_to_clear: Int? = none
-  var simulation = Simulation(study.garage, plan.signage, start_of_day(0) - lead, months)
+  var simulation = Simulation(study.garage.in_order(), plan.signage, start_of_day(0) - lead, months)
   for day in 0..days {
     invariant day <= days_drawn <= days
     invariant crowd.last_id >= 0
