@@ -1436,3 +1436,25 @@ test "the order of the aisles in the file changes only the order of the picture'
       == lines[..15] + order.map(index => rows[index]) + lines[19..]
   })
 }
+
+test "an aisle with next to no space for a rider is next to never their usual one" with scenarios {
+  aisles = [
+    `{ "name": "Hall", "at_meters": 10, "length_meters": 10, "lower": 100000 }`,
+    `{ "name": "Loft", "at_meters": 200, "length_meters": 5, "lower": 1, "upper": 100000 }`,
+  ]
+
+  riders = tireless_riders(2)
+    .replace(`"cannot_lift_percent": 0`, `"cannot_lift_percent": 100`)
+    .replace(`"usual_aisle_percent": 0`, `"usual_aisle_percent": 100`)
+  stdout = """
+    200,001 spaces, and 40 visits a month.
+    1 run of 1 month from an empty garage, with seed 1.
+    Counts are means for a month of 28 days. Times are minutes:seconds.
+
+                   missed  in last  search  search  gave  despite   bikes    bikes      owner
+    signs  rounds  trains    month  median     95%    up     room  tagged  removed  came back
+    none   none       0.0      0.0    0:08    0:08   0.0      0.0     0.0      0.0        0.0
+
+    """
+  expect_report(study_of(aisles, [], riders), "--months 1 --runs 1", stdout)
+}
