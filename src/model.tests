@@ -174,7 +174,9 @@ fn Model.reads_full(self, person: Person, aisle: Int) -> Bool {
 }
 
 fn Model.choose_aisle(edit self, take person: Person) {
-  var suitable = @spots.filter_map(spot => if spot.suits(person.rider) { spot.aisle } else { none })
+  aisle_of_each_spot =
+    @spots.filter_map(spot => if spot.suits(person.rider) { spot.aisle } else { none })
+  var suitable = copy aisle_of_each_spot
   suitable.dedup()
   shown_full = suitable.filter(aisle => @reads_full(person, aisle))
   person.ruled_out.extend(shown_full)
@@ -182,7 +184,11 @@ fn Model.choose_aisle(edit self, take person: Person) {
   if left.is_empty() { return @give_up(person) }
 
   here = person.at_meters
-  usual = person.rider.habit.map(habit => suitable[Int(habit) % suitable.size])
+
+  // A habit picks any one of the spots that suit the rider, and so its aisle.
+  usual = person.rider.habit.map(
+    habit => aisle_of_each_spot[Int(habit) * aisle_of_each_spot.size / (1 << 32)]
+  )
   chosen = left.sorted_by(aisle => {
     at = @layout.aisles[aisle].at_meters
     (usual != aisle, (at - here).abs() + (at - @layout.stairs_at_meters).abs(), (at - here).abs())

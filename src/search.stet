@@ -4,7 +4,7 @@ import ./garage { Garage, Place }
 import ./layout { Layout, corridor_time, walk_time }
 import ./riders { Rider }
 import ./signs { Signs }
-import ./bikes { BikeId, is_in_backlog }
+import ./bikes { BikeId, Rack, is_in_backlog }
 
 type Destination = corridor | space(Place) | out_of_full_aisle
 
@@ -21,6 +21,12 @@ pub type Step = walks(Duration) | ends(Ending)
 
 // Riders know which kinds of rack each aisle has, but not what's free.
 pub fn Search.new(rider: Rider, layout: Layout) -> Search {
+  // A usual aisle has a space of a kind that the rider can use.
+  claim if result.usual_aisle is some(usual) {
+    layout.aisles.get(usual) is some(aisle)
+      and any rack in Rack.all { rider.bike.can_use(rack) and aisle.racks().count(rack) > 0 }
+  }
+
   var hopeful_aisles = List<Int>()
   for index, aisle in layout.aisles {
     if aisle.racks().has_space_for(rider.bike) { hopeful_aisles.push(index) }

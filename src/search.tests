@@ -1,6 +1,8 @@
 import ./bikes { Bike, BikeId }
 import ./calendar { start_of_day }
-import ./helpers { rider, three_aisles }
+import ./helpers { rider, three_aisles, train }
+import ./layout { AisleLayout }
+import ./riders { Crowd, Mix }
 import ./signs { no_signs }
 
 const in_a = Place { aisle: 0, space: 0 }
@@ -68,4 +70,48 @@ test "a rider gives up at once if the garage has no rack of their kind" {
   cargo = Rider { ..rider(1), bike: Bike { id: BikeId(1), is_cargo: true }, habit: 0 }
   no_bays = Layout { aisles: [three_aisles.aisles[0]] }
   expect hunt(cargo, [], no_bays) == (:gave_up, 0s, 300s + 60s)
+}
+
+type Spaces = Int where 0 <= it <= 50
+
+test "an aisle is as likely to be a rider's usual one as its share of the spaces that they can use" (
+  shapes: [(Spaces, Spaces, Spaces); 4],
+  seed: Int,
+) {
+  aisles = shapes.map(((lower, upper, wide)) => AisleLayout {
+    name: "",
+    at_meters: 0,
+    length_meters: 10,
+    lower,
+    upper,
+    wide,
+  })
+
+  (is_cargo, rider_can_lift, usable) = each(
+    (false, true, aisles.map(aisle => aisle.lower + aisle.upper)),
+    (false, false, aisles.map(aisle => Int(aisle.lower))),
+    (true, true, aisles.map(aisle => Int(aisle.wide))),
+  )
+
+  layout = Layout { aisles }
+  mix = Mix { commuters_per_weekday: 1000, usual_aisle_percent: 100.0 }
+  var crowd = Crowd(mix, [train("08:00")], seed, 0)
+  picks = crowd.draw_day(0).filter_map(drawn => {
+    Search(
+      Rider { ..drawn, bike: Bike { ..drawn.bike, is_cargo, rider_can_lift } },
+      layout,
+    ).usual_aisle
+  })
+
+  expect picks.size == if usable.sum() == 0 { 0 } else { 1000 }
+  for aisle, spaces in usable {
+    riders = picks.count(pick => pick == aisle)
+
+    // Chance alone gives a count a standard deviation of at most 16.
+    expect if spaces == 0 {
+      riders == 0
+    } else {
+      (riders - 1000 * spaces / usable.sum()).abs() < 100
+    }
+  }
 }
