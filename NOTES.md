@@ -17,6 +17,7 @@ None.
 11. An owner who's back before their bike is removed collects it, wherever it now stands.
 12. A study without `move_to` has no moves, and no column for them.
 13. With the same seed, the order of the aisles in the file changes no figure, only the order of the picture's rows.
+14. A rider's usual aisle has a space of a kind that they can use.
 
 ## Other rules
 - The defaults in README.md and the times below are guesses, since there are no real counts.

@@ -53,6 +53,10 @@ pub fn RackCounts.has_space_for(self, bike: Bike) -> Bool {
   Rack.all.any(rack => bike.can_use(rack) and @count(rack) > 0)
 }
 
+pub fn RackCounts.spaces_for(self, bike: Bike) -> Int {
+  Rack.all.sum(rack => if bike.can_use(rack) { @count(rack) } else { 0 })
+}
+
 test "upper racks are no use to a cargo bike, or to a rider who can't lift" {
   spaces = RackCounts { upper: 5 }
   expect spaces.has_space_for(Bike { id: BikeId(1) })

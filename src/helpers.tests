@@ -13,6 +13,10 @@ pub const three_aisles = Layout {
   ],
 }
 
+// These make B or C the usual aisle of a rider who can use all three.
+pub const habit_of_b: u32 = 0x8000_0000
+pub const habit_of_c: u32 = 0xffff_ffff
+
 pub fn train(text: Str, weight: PositiveAmount = 1) -> Train {
   Train { leaves: TimeOfDay.parse(text) else panic("not a time"), weight }
 }

@@ -34,7 +34,7 @@ pub data Rider {
   train_leaves: Moment,
   patience: Duration,
   follows_signs: Bool,
-  habit: u32?,       // picks the aisle that they try first, if they have a usual one
+  habit: u32?,       // picks their usual aisle, if they have one, as a share of 2^32
   returns: Moment?,  // none if the bike is abandoned
 }
 

@@ -32,12 +32,22 @@ pub fn Search.new(rider: Rider, layout: Layout) -> Search {
     if aisle.racks().has_space_for(rider.bike) { hopeful_aisles.push(index) }
   }
 
-  var usual_aisle: Int? = none
-  if rider.habit is some(habit) and not hopeful_aisles.is_empty() {
-    usual_aisle = hopeful_aisles[Int(habit) % hopeful_aisles.size]
+  Search { rider, hopeful_aisles, usual_aisle: usual_aisle(rider, layout) }
+}
+
+// A habit picks one of the spaces that the rider can use, free or not, and so that space's aisle.
+fn usual_aisle(rider: Rider, layout: Layout) -> Int? {
+  habit = try rider.habit
+  spaces = layout.aisles.sum(aisle => aisle.racks().spaces_for(rider.bike))
+  var ahead = spaces.mul_div(habit, 1 << 32, :floor) else panic("a habit is a share of less than 1")
+  for index, aisle in layout.aisles {
+    invariant ahead >= 0
+
+    ahead -= aisle.racks().spaces_for(rider.bike)
+    if ahead < 0 { return index }
   }
 
-  Search { rider, hopeful_aisles, usual_aisle }
+  none
 }
 
 // Call this when the rider enters the garage, and again at the end of each walk.

@@ -1,6 +1,6 @@
 import ./bikes { Bike, BikeId }
 import ./calendar { start_of_day }
-import ./helpers { rider, three_aisles, train }
+import ./helpers { habit_of_c, rider, three_aisles, train }
 import ./layout { AisleLayout }
 import ./riders { Crowd, Mix }
 import ./signs { no_signs }
@@ -61,7 +61,7 @@ test "the walk to the train goes by the stairs" {
 }
 
 test "a rider tries their usual aisle first, and then works back toward the stairs" {
-  regular = Rider { ..rider(1), habit: 2 }
+  regular = Rider { ..rider(1), habit: habit_of_c }
   expect hunt(regular, []) == (:parked(in_c), 32s, 20s + 32s + 60s)
   expect hunt(regular, [in_c]) == (:parked(in_b), 56s, 40s + 24s + 60s)
 }

@@ -1,5 +1,5 @@
 import ./calendar { start_of_day }
-import ./helpers { rider, three_aisles }
+import ./helpers { habit_of_b, habit_of_c, rider, three_aisles }
 import ./signs { Sign, no_signs }
 
 const start = start_of_day(0)
@@ -94,7 +94,7 @@ test "a sign that nobody reads doesn't decide who wins a dead heat" {
   riders = [
     rider(1),
     Rider { ..rider(2, start + 1h), follows_signs: false },
-    Rider { ..rider(3, start + 1h + 16s), follows_signs: false, habit: 1 },
+    Rider { ..rider(3, start + 1h + 16s), follows_signs: false, habit: habit_of_b },
   ]
 
   expect tally_after(riders, Signage { positions: [Sign { at_meters: 10 }] }) == tally_after(riders)
@@ -120,7 +120,7 @@ test "a rider whose space is taken by a moved bike just before they reach it loo
   // The second rider enters aisle C after 24 seconds, and would reach its space after 32.
   var simulation = Simulation(three_aisles, no_signs, start, 1)
   simulation.add_rider(rider(1))
-  simulation.add_rider(Rider { ..rider(2, start + 12h - 30s), habit: 2 })
+  simulation.add_rider(Rider { ..rider(2, start + 12h - 30s), habit: habit_of_c })
   simulation.run_until(start + 12h)
   simulation.send_staff(wheel_to_c, 0)
   simulation.finish()
