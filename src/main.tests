@@ -1225,8 +1225,10 @@ test "the bikes moved agree with the model, and are shown even for rounds that m
 }
 
 fn tireless_riders(commuters: Int, early_seconds: Int = 150) -> Text {
-  steady_riders(commuters, early_seconds)
-    .replace(`"min": 200, "max": 200`, `"min": 600, "max": 600`)
+  steady_riders(commuters, early_seconds).replace(
+    `patience_seconds": { "min": 200, "max": 200`,
+    `patience_seconds": { "min": 600, "max": 600`,
+  )
 }
 
 test "staff clear the aisle nearest the entrance first, wherever the file lists it" with scenarios {
@@ -1457,4 +1459,45 @@ test "an aisle with next to no space for a rider is next to never their usual on
 
     """
   expect_report(study_of(aisles, [], riders), "--months 1 --runs 1", stdout)
+}
+
+test "a sign at each of 40 aisles does as well as one at the entrance, and blank ones as none"
+    with scenarios {
+  var aisles = List<Text>(), per_aisle = List<Text>(), blank = List<Text>()
+  for number in 1..=40 {
+    name = "\"{number.zero_pad(2)}\""
+    at = "\"at_meters\": {2 * number}"
+    racks = `"length_meters": 4, "lower": 3, "upper": 2`
+    backlog = if number % 3 == 0 { "" } else { `, "abandoned": { "lower": 3, "upper": 2 }` }
+    aisles.push("\{ \"name\": {name}, {at}, {racks}{backlog} }")
+    per_aisle.push("\{ {at}, \"shows\": [{name}] }")
+    blank.push("\{ {at}, \"shows\": [] }")
+  }
+
+  others = """
+    {tireless_riders(50, 200)},
+    "signs": \{
+      "entrance": \{ "positions": [\{ "at_meters": 0 }], "refresh_seconds": 10 },
+      "per-aisle": \{ "positions": [{per_aisle.join(", ")}], "refresh_seconds": 10 },
+      "blank": \{ "positions": [{blank.join(", ")}] }
+    }
+    """
+  stdout = """
+    200 spaces, and 1,000 visits a month.
+    2 runs of 2 months from a backlog of 135 abandoned bikes, with seed 1.
+    Counts are means for a month of 28 days. Times are minutes:seconds.
+
+                       missed  in last  search  search  gave  despite   bikes    bikes      owner  cleared
+    signs      rounds  trains    month  median     95%    up     room  tagged  removed  came back   on day
+    entrance   none     340.0    340.0    0:53    1:48   0.0      0.0     0.0      0.0        0.0      >56
+    per-aisle  none     340.0    340.0    0:53    1:48   0.0      0.0     0.0      0.0        0.0      >56
+    none       none     640.0    640.0    1:57    3:56   0.0      0.0     0.0      0.0        0.0      >56
+    blank      none     640.0    640.0    1:57    3:56   0.0      0.0     0.0      0.0        0.0      >56
+
+    First: signs "entrance" with rounds "none".
+    Next: signs "per-aisle" with rounds "none".
+    Run by run on missed trains, the first won 0, lost 0 and tied 2.
+
+    """
+  expect_report(study_of([aisles.join(", ")], [], others), "--months 2 --runs 2", stdout)
 }
