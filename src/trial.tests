@@ -329,3 +329,32 @@ test "signs that tell nobody anything change no result, wherever they hang" (
   unsigned = Trial.play(study, plan_with(none), 1, seed, 0)
   expect (signed.months, signed.censuses) == (unsigned.months, unsigned.censuses)
 }
+
+type Refresh = Int where 1 <= it <= 40
+type Length = Int where 0 <= it <= 2
+
+// Riders pass several signs between two refreshes, and often reach one just as it's refreshed.
+test "a run with a row of signs agrees with the plain model" (
+  shapes: [(Mark, Length, Length, Length); 6],
+  stairs: Mark,
+  signs: [(Mark, u8); 6],
+  refresh_seconds: Refresh,
+  seed: Int,
+) {
+  aisles = List.filled_by(6, index => {
+    (mark, length, lower, upper) = shapes[index]
+    AisleLayout { name: "{index}", at_meters: 5 * mark, length_meters: 5 * length, lower, upper }
+  })
+
+  // Each bit hides one aisle.
+  positions = signs.map(((mark, hidden)) => Sign {
+    at_meters: 5 * mark,
+    shows: [0, 1, 2, 3, 4, 5].filter(index => ((hidden >> index) & 1) == 0).map(index => "{index}"),
+  })
+
+  riders = Mix { ..rush, commuters_per_weekday: 12, early_seconds: Range { min: 100, max: 160 } }
+  garage = Layout { aisles, stairs_at_meters: 5 * stairs }
+  study = Study { garage, trains: [train("08:00")], riders }
+  plan = plan_with(none, Signage { positions, refresh_seconds })
+  expect_same_month(Trial.play(study, plan, 1, seed, 0), model.play(study, plan, 1, seed, 0), 0)
+}
