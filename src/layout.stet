@@ -70,6 +70,12 @@ pub fn Layout.find_aisle(self, name: Str) -> Int? {
   @aisles.find_where(aisle => aisle.name == name)
 }
 
+// The number of the first aisle that's at least this far in, or else the number of aisles. They
+// have to be in order, as they are in every run.
+pub fn Layout.first_aisle_from(self, meters: Int) -> Int {
+  @aisles.partition_point(aisle => aisle.at_meters < meters)
+}
+
 pub fn Layout.backlog(self) -> Int { @aisles.sum(aisle => aisle.abandoned.bikes()) }
 
 // How long the backlog's oldest bike has stood, or none if there's no backlog.

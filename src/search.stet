@@ -1,5 +1,6 @@
 // One rider's hunt for a space. It goes a walk at a time, so that others can take the space that
 // this rider is heading for.
+import bitset { BitSet }
 import ./garage { Garage, Place }
 import ./layout { Layout, corridor_time, walk_time }
 import ./riders { Rider }
@@ -10,7 +11,7 @@ type Destination = corridor | space(Place) | out_of_full_aisle
 
 pub type Search {
   pub readonly rider: Rider,
-  hopeful_aisles: List<Int>,  // those that the rider hasn't ruled out
+  hopeful_aisles: BitSet,  // those that the rider hasn't ruled out
   usual_aisle: Int?,
   destination: Destination = :corridor,
   at_meters: Int = 0,  // where the destination is along the corridor
@@ -27,9 +28,9 @@ pub fn Search.new(rider: Rider, layout: Layout) -> Search {
       and any rack in Rack.all { rider.bike.can_use(rack) and aisle.racks().count(rack) > 0 }
   }
 
-  var hopeful_aisles = List<Int>()
+  var hopeful_aisles = BitSet()
   for index, aisle in layout.aisles {
-    if aisle.racks().has_space_for(rider.bike) { hopeful_aisles.push(index) }
+    if aisle.racks().has_space_for(rider.bike) { hopeful_aisles.add(index) }
   }
 
   Search { rider, hopeful_aisles, usual_aisle: usual_aisle(rider, layout) }
@@ -59,7 +60,7 @@ pub fn Search.step(edit self, edit garage: Garage, layout: Layout, signs: Signs)
   claim before Garage.park(_, _, bike) { bike == (old @rider).bike }
 
   // The rider reads the signs that they were given, and looks for room for that same bike.
-  claim before Signs.says_full(seen, _, _, bike) { seen == signs and bike == (old @rider).bike }
+  claim before Signs.full_aisles(seen, _, bike) { seen == signs and bike == (old @rider).bike }
 
   claim every id: BikeId {
     garage.holds(id)
@@ -76,32 +77,67 @@ pub fn Search.step(edit self, edit garage: Garage, layout: Layout, signs: Signs)
 
 // An aisle that's been ruled out stays so, or changing signs could send a rider to and fro forever.
 fn Search.walk_corridor(edit self, garage: Garage, layout: Layout, signs: Signs) -> Step {
-  if @rider.follows_signs {
-    @hopeful_aisles.retain(aisle => not signs.says_full(@at_meters, aisle, @rider.bike))
-  }
-
-  aisle = @next_aisle(layout) else return :ends(:gave_up)
-  opening = layout.aisles[aisle].at_meters
-  if opening == @at_meters {
-    return @walk_aisle(garage, layout, Place { aisle, space: 0 }, 0)
-  }
-
-  stop = signs.next_stop(@at_meters, opening)
-  walk = corridor_time(@at_meters, stop)
   @destination = :corridor
-  @at_meters = stop
-  :walks(walk)
+
+  // Nobody can change what the signs say before their next refresh, so until then the rider goes
+  // from one to the next in a single walk.
+  var now = garage.now
+  while signs.last_refresh(now) <= garage.now {
+    if @rider.follows_signs {
+      @hopeful_aisles.remove_all(signs.full_aisles(@at_meters, @rider.bike))
+    }
+
+    aisle = @next_aisle(layout) else {
+      if now > garage.now { break }
+      return :ends(:gave_up)
+    }
+
+    opening = layout.aisles[aisle].at_meters
+    if opening == @at_meters {
+      if now > garage.now { break }
+      return @walk_aisle(garage, layout, Place { aisle, space: 0 }, 0)
+    }
+
+    // An aisle stays the best one as the rider nears it, so only a sign can change their mind.
+    stop = if @rider.follows_signs {
+      signs.next_stop(@at_meters, opening, now, @hopeful_aisles, @rider.bike)
+    } else {
+      opening
+    }
+
+    now += corridor_time(@at_meters, stop)
+    @at_meters = stop
+  }
+
+  :walks(now - garage.now)
 }
 
 // The rider's usual aisle comes first. After that, it's the one that's the least out of the way to
 // the stairs, and of those the nearest.
 fn Search.next_aisle(self, layout: Layout) -> Int? {
   if @usual_aisle is some(usual) and @hopeful_aisles.has(usual) { return usual }
-  @hopeful_aisles.min_by(aisle => {
+
+  // An aisle is never less out of the way than a nearer one on the same side of the rider.
+  here = layout.first_aisle_from(@at_meters)
+  ahead = @hopeful_aisles.first_from(here)
+  behind = @nearest_behind(here, layout) else return ahead
+  [behind, ahead else return behind].min_by(aisle => {
     opening = layout.aisles[aisle].at_meters
     distance = (opening - @at_meters).abs()
     (distance + (opening - layout.stairs_at_meters).abs(), distance)
   })
+}
+
+// The hopeful aisle short of this one that's furthest in. Of several, it's the first.
+fn Search.nearest_behind(self, end: Int, layout: Layout) -> Int? {
+  lowest = try @hopeful_aisles.first_from(0)
+  for aisle in reverse lowest..end {
+    if @hopeful_aisles.has(aisle) {
+      return @hopeful_aisles.first_from(layout.first_aisle_from(layout.aisles[aisle].at_meters))
+    }
+  }
+
+  none
 }
 
 // Walks on to the next suitable space, or else to the dead end and back to the corridor.
@@ -118,7 +154,7 @@ fn Search.walk_aisle(
     return :walks(walk_time(garage.space(place).depth_cm - depth_cm))
   }
 
-  @hopeful_aisles.retain(aisle => aisle != from.aisle)
+  @hopeful_aisles.remove(from.aisle)
   @destination = :out_of_full_aisle
   :walks(walk_time(2 * 100 * layout.aisles[from.aisle].length_meters - depth_cm))
 }
