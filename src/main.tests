@@ -1501,3 +1501,22 @@ test "a sign at each of 40 aisles does as well as one at the entrance, and blank
     """
   expect_report(study_of([aisles.join(", ")], [], others), "--months 2 --runs 2", stdout)
 }
+
+test "riders who are all equally early fill the aisles one after another" with scenarios {
+  aisles = [
+    `{ "name": "A", "at_meters": 30, "length_meters": 100, "lower": 200, "upper": 200 }`,
+    `{ "name": "B", "at_meters": 60, "length_meters": 100, "lower": 100, "upper": 100 }`,
+  ]
+
+  stdout = """
+    600 spaces, and 12,400 visits a month.
+    1 run of 1 month from an empty garage, with seed 1.
+    Counts are means for a month of 28 days. Times are minutes:seconds.
+
+                   missed  in last  search  search   gave  despite   bikes    bikes      owner
+    signs  rounds  trains    month  median     95%     up     room  tagged  removed  came back
+    none   none    4600.0   4600.0    1:26    4:44  400.0      0.0     0.0      0.0        0.0
+
+    """
+  expect_report(study_of(aisles, [], tireless_riders(620, 300)), "--months 1 --runs 1", stdout)
+}
