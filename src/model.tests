@@ -113,6 +113,16 @@ pub fn play(study: Study, plan: Plan, months: Int, seed: Int, run: Int) -> Diary
   model.diary
 }
 
+// Plays just these riders, with no signs or staff, and counts the racks once they're all done. The
+// aisles have to be in order.
+pub fn play_riders(layout: Layout, riders: [Rider]) -> Diary {
+  var model = Model { layout, signage: Signage { positions: [] }, spots: spots_of(layout) }
+  model.admit(riders)
+  model.play_until(Moment.epoch() + 24h)
+  model.count_racks(0)
+  model.diary
+}
+
 fn spots_of(layout: Layout) -> List<Spot> {
   var spots = List<Spot>()
   for aisle, shape in layout.aisles {

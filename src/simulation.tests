@@ -1,5 +1,9 @@
+import random
+import ./bikes { Bike }
 import ./calendar { start_of_day }
 import ./helpers { habit_of_b, habit_of_c, rider, three_aisles }
+import ./layout { AisleLayout }
+import ./model
 import ./signs { Sign, no_signs }
 
 const start = start_of_day(0)
@@ -158,4 +162,45 @@ test "the tally agrees with the garage's own books" (
   // If everyone found a space, then just those who stayed away too long have lost their bikes.
   overdue = visits.count(visit => visit.2 is some(days) and days >= tag_after_days + notice_days)
   expect overdue - tally.gave_up <= tally.owners_came_back <= overdue
+}
+
+type Few = Int where 0 <= it <= 2
+
+// Everything here takes a multiple of 4 seconds. So in the moment when riders find a space taken,
+// others often take or free one further in, and it matters who was drawn first.
+test "riders who come in waves end up as in the plain model" (uppers: [Few; 2], seed: Int) {
+  aisles = List.filled_by(2, index => AisleLayout {
+    name: "{index}",
+    at_meters: 5 * index,
+    length_meters: 60,
+    lower: 12,
+    upper: 6 * uppers[index],
+    wide: 4,
+  })
+
+  layout = Layout { aisles, platform_seconds: 0 }
+  var rng = random.new(seed)
+  for _ in 0..5 {
+    riders = List.filled_by(70, id => {
+      arrives = start + 4s * [0, 1, 3, 10, 12, 20][rng.below(6)]
+      Rider {
+        ..rider(id, arrives),
+        bike: Bike { id: BikeId(id), is_cargo: rng.chance(0.1), rider_can_lift: rng.chance(0.6) },
+        habit: if rng.chance(0.2) { habit_of_c } else { none },
+        returns: if rng.chance(0.7) { arrives + 4s * rng.below(30) } else { none },
+      }
+    })
+
+    var simulation = Simulation(layout, no_signs, start, 1)
+    for who in riders { simulation.add_rider(who) }
+    simulation.finish()
+    diary = model.play_riders(layout, riders)
+    for percent in 1..=100 {
+      expect simulation.months[0].search_seconds(percent) == model.percentile(diary.visits, percent)
+    }
+
+    expect simulation.months[0].gave_up == diary.visits.count(visit => visit.gave_up)
+    expect simulation.garage.places().map(place => simulation.garage.space(place).parked is none)
+      == diary.counted.map(space => space.use == :free)
+  }
 }
