@@ -30,6 +30,10 @@ pub fn Bike.can_use(self, rack: Rack) -> Bool {
   }
 }
 
+pub fn Bike.uses_same_racks(self, other: Bike) -> Bool {
+  Rack.all.all(rack => @can_use(rack) == other.can_use(rack))
+}
+
 // A number of spaces of each kind.
 pub data RackCounts { lower: Int = 0, upper: Int = 0, wide: Int = 0 }
 

@@ -51,6 +51,13 @@ fn usual_aisle(rider: Rider, layout: Layout) -> Int? {
   none
 }
 
+pub fn Search.space_ahead(self) -> Place? {
+  if @destination is :space(place) { place } else { none }
+}
+
+// The rider has walked on with others, and this is the space that they've come to.
+pub fn Search.head_for(edit self, place: Place) { @destination = :space(place) }
+
 // Call this when the rider enters the garage, and again at the end of each walk.
 pub fn Search.step(edit self, edit garage: Garage, layout: Layout, signs: Signs) -> Step {
   proved require signs.show_last_refresh(garage)

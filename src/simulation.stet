@@ -1,4 +1,5 @@
 // Plays out what everyone does in one garage, in order of time.
+import ./agenda { Agenda }
 import ./bikes { BikeId, RackCounts, is_in_backlog }
 import ./calendar { month_of }
 import ./clearing { Rounds }
@@ -9,23 +10,6 @@ import ./search { Ending, Search }
 import ./signs { Signage, Signs }
 import ./tally { Parking, Tally, Visit }
 
-// A search is boxed because the queue moves its events around a lot.
-type Action = step(Box<Search>) | collect(BikeId)
-
-fn Action.bike_number(self) -> Int {
-  match self {
-    :step(search) => Int(search.rider.bike.id)
-    :collect(id) => Int(id)
-  }
-}
-
-data Event { at: Moment, action: Action }
-
-// Events at the same moment go by their bikes' numbers, which are the same under every plan.
-fn is_earlier(a: Event, b: Event) -> Bool {
-  if a.at == b.at { a.action.bike_number() < b.action.bike_number() } else { a.at < b.at }
-}
-
 pub type Simulation {
   pub readonly garage: Garage,
   pub readonly months: List<Tally>,
@@ -34,13 +18,19 @@ pub type Simulation {
   layout: Layout,
   signs: Signs,
   abandoned: Set<BikeId> = Set(),  // those that riders left, and that are still in the garage
-  events: Heap<Event> = Heap(),
+  agenda: Agenda = Agenda(),
 }
   // A sign is stale but never wrong.
   claim @signs.show_last_refresh(@garage)
 
   claim every method except [add_rider] { @riders == old @riders }
-  claim every event in @events.items() { is_called_for(event, @riders) }
+
+  // A collection is never due before its owner is back.
+  claim every due: Moment {
+    every id: BikeId {
+      if @agenda.has_collection(due, id) { is_owner_back(@riders, id, due) }
+    }
+  }
 
   // The backlog's bikes have no rider, so nobody comes back for them.
   claim every rider in @riders { not is_in_backlog(rider.bike.id) }
@@ -48,8 +38,14 @@ pub type Simulation {
   // Each other bike has one rider, who isn't searching twice at once, or after it has been parked.
   claim every id: BikeId { @riders.count(rider => rider.bike.id == id) <= 1 }
   claim every id: BikeId {
-    is_in_backlog(id)
-      or times_present(@events.items(), @garage, id) <= @riders.count(rider => rider.bike.id == id)
+    if @garage.holds(id) {
+      is_in_backlog(id) or any rider in @riders { rider.bike.id == id }
+    }
+  }
+
+  claim every rider: Rider {
+    @agenda.searches_by(rider)
+      <= if @riders.has(rider) and not @garage.holds(rider.bike.id) { 1 } else { 0 }
   }
 
   // The tallies that the reports print agree with the garage's own counts.
@@ -59,22 +55,7 @@ pub type Simulation {
 
 // Those who were added, but are neither searching nor in a tally.
 pub spec fn Simulation.riders_lost(self) -> Int {
-  searching = @events.items().count(event => event.action is :step(_))
-  @riders.size - searching - @months.sum(month => month.riders)
-}
-
-// How many times over this bike is in a rack, or on its way to one.
-spec fn times_present(events: [Event], garage: Garage, id: BikeId) -> Int {
-  searches = events.count(event => event.action is :step(search) and search.rider.bike.id == id)
-  searches + if garage.holds(id) { 1 } else { 0 }
-}
-
-// Only a rider who was added searches, and a collection is never due before its owner is back.
-spec fn is_called_for(event: Event, riders: [Rider]) -> Bool {
-  match event.action {
-    :step(search) => riders.has(search.rider)
-    :collect(id) => is_owner_back(riders, id, event.at)
-  }
+  @riders.size - @agenda.searches() - @months.sum(month => month.riders)
 }
 
 spec fn is_owner_back(riders: [Rider], id: BikeId, now: Moment) -> Bool {
@@ -105,24 +86,13 @@ pub fn Simulation.add_rider(edit self, rider: Rider) {
   claim @riders == old @riders + [rider]
 
   @riders = proof_only(@riders + [rider])
-  @schedule(rider.arrives, :step(Box.of(Search(rider, @layout))))
-}
-
-fn Simulation.schedule(edit self, at: Moment, take action: Action) {
-  proved require is_called_for(Event { at, action }, @riders)
-  proved require if action is :step(search) {
-    times_present(@events.items(), @garage, search.rider.bike.id) == 0
-  }
-
-  claim @riders_lost() == (old self).riders_lost() - if action is :step(_) { 1 } else { 0 }
-
-  @events.push(Event { at, action }, is_earlier)
+  @agenda.add(rider.arrives, :step(Box.of(Search(rider, @layout))))
 }
 
 pub fn Simulation.run_until(edit self, end: Moment) {
   claim @garage.now == end
 
-  while @events.peek() is some(event) and event.at <= end { @run_next_event() }
+  while @run_next_event(end) {}
   @advance_to(end)
 }
 
@@ -130,7 +100,7 @@ pub fn Simulation.run_until(edit self, end: Moment) {
 pub fn Simulation.finish(edit self) {
   claim @months.sum(month => month.riders) == @riders.size - @riders_lost()
 
-  while not @events.is_empty() { @run_next_event() }
+  while @run_next_event(none) {}
 }
 
 fn Simulation.advance_to(edit self, now: Moment) {
@@ -138,28 +108,32 @@ fn Simulation.advance_to(edit self, now: Moment) {
   @garage.advance_to(now)
 }
 
-fn Simulation.run_next_event(edit self) {
+// Returns false if there's none left, or none by `end`.
+fn Simulation.run_next_event(edit self, end: Moment?) -> Bool {
   // A bike is only collected once its own rider is back, so an abandoned one never is.
   claim before Garage.collect(garage, id) { is_owner_back(old @riders, id, garage.now) }
   claim @riders_lost() == (old self).riders_lost()
+  claim if not result and end is none { @agenda.searches() == 0 }
 
-  event = @events.pop(is_earlier) else panic("the caller saw an event")
+  event = @agenda.next(@garage, end) else return false
   @advance_to(event.at)
   match take event.action {
     :step(search) => @step(search)
     :collect(id) => _ = @garage.collect(id)  // `send_staff` counts any loss.
   }
+
+  true
 }
 
 fn Simulation.step(edit self, take search: Box<Search>) {
   proved require @riders.has(search.rider)
-  proved require times_present(@events.items(), @garage, search.rider.bike.id) == 0
+  proved require @agenda.searches_by(search.rider) == 0 and not @garage.holds(search.rider.bike.id)
 
   // The search was taken from the queue. It goes back there, or into a tally.
   claim @riders_lost() == (old self).riders_lost() - 1
 
   match search.step(edit @garage, @layout, @signs) {
-    :walks(time) => @schedule(@garage.now + time, :step(search))
+    :walks(time) => @agenda.add(@garage.now + time, :step(search))
     :ends(ending) => {
       rider = search.rider
       on_platform = @garage.now + search.time_to_train(ending, @garage, @layout)
@@ -190,7 +164,7 @@ fn Simulation.leave_bike(edit self, rider: Rider, on_platform: Moment) {
 
   if rider.returns is some(returns) {
     // However late they were, nobody is back before they've reached the platform.
-    @schedule(max(returns, on_platform), :collect(rider.bike.id))
+    @agenda.add(max(returns, on_platform), :collect(rider.bike.id))
   } else {
     @abandoned.add(rider.bike.id)
   }
