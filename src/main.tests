@@ -1520,3 +1520,39 @@ test "riders who are all equally early fill the aisles one after another" with s
     """
   expect_report(study_of(aisles, [], tireless_riders(620, 300)), "--months 1 --runs 1", stdout)
 }
+
+// README.md gives these limits of the line on rounds that removed no bike.
+test "rounds that removed no bike may still save trains, by moving bikes" with scenarios {
+  aisles = [
+    `{ "name": "A", "at_meters": 5, "length_meters": 10, "lower": 4, "abandoned": { "lower": 4, "days": 60 } }`,
+    `{ "name": "Z", "at_meters": 50, "length_meters": 10, "lower": 8 }`,
+  ]
+
+  rounds = [
+    `"back": { "every_days": 28, "tag_after_days": 21, "notice_days": 365, "move_to": "Z" }`,
+  ]
+  with_tool(() => {
+    scenarios.write_file("study", study_of(aisles, rounds, patient_riders(3)))
+    printed = run_command("study --months 1 --runs 1").stdout
+    expect printed.contains("\nnone   back       3.0 ")
+      and printed.contains("\nnone   none      60.0 ")
+    expect printed.contains("\nRounds \"back\" removed no bike. ")
+  })
+}
+
+test "a run may be too short for some rounds without the report saying so" with scenarios {
+  study = lone_rider([`"slow": { "every_days": 91, "tag_after_days": 91, "notice_days": 28 }`])
+  with_tool(() => {
+    // A bike left on the first afternoon hasn't stood long enough by the second round.
+    scenarios.write_file("afternoon", study.replace("08:00", "13:00"))
+    expect run_command("afternoon --runs 1").stdout
+      .ends_with("\nRounds \"slow\" removed no bike.\n")
+    expect not run_command("afternoon --runs 1 --months 8").stdout.contains("removed no bike")
+
+    // The first morning's has, so that one bike goes within the 6 months, and there's no line.
+    scenarios.write_file("morning", study)
+    printed = run_command("morning --runs 1").stdout
+    row = printed.lines().first_where(line => line.starts_with("none   slow ")) else panic("no row")
+    expect row.words().get(9) == "0.2" and not printed.contains("removed no bike")
+  })
+}

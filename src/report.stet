@@ -115,7 +115,7 @@ fn fruitless_rounds(study: Study, plans: [Played]) -> List<Text> {
   study.rounds.keys().filter(name => played.has(name) and not fruitful.has(name))
 }
 
-// Both reports end with this, since rounds that removed no bike tie with "none" and look useless.
+// Both reports end with this, since a run that's too short can make good rounds look useless.
 fn warnings(study: Study, series: Series, plans: [Played]) -> Text {
   backlog_days = study.garage.oldest_backlog_days()
   lines = fruitless_rounds(study, plans)
