@@ -26,7 +26,7 @@ None.
 - Each visit is drawn afresh, so riders don't learn from one day to the next. Values near the middle of a range are the likeliest.
 - Only cargo bikes may use wide bays. Each kind of rack is spread evenly along its aisle.
 - People walk at 1.25 meters a second, and never block each other. Parking takes 20 seconds in a lower rack, 40 in an upper one and 30 in a wide bay.
-- Riders know which kinds of rack each aisle has. After any usual aisle, they try the one that's the least out of their way to the stairs, and head for its first suitable space that's free as they enter. If someone else reaches it first, they head for the next one further in. A dead heat goes to the rider who was drawn first, whatever the plan.
+- Riders know which kinds of rack each aisle has. After any usual aisle, they try the one that's the least out of their way to the stairs, and of those the nearest to them. They head for its first suitable space that's free as they enter. If someone else reaches it first, they head for the next one further in. A dead heat goes to the rider who was drawn first, whatever the plan.
 - Riders walk past a space that's freed while they're in its aisle, and may call the aisle full.
 - A full aisle costs the walk to its end and back. A rider never tries an aisle again that they've found full, or that a sign has shown as full for their bike.
 - A rider gives up on leaving a full aisle with their patience spent, or when no aisle is left to try. They park in the street, which never fills, and may still catch their train.

@@ -131,3 +131,8 @@ the list above.
    as a search of 0:00. Give examples/backlog.json that sign and 1,100 commuters. With no rounds, over
    14,000 riders a month park in the street, and the median is 0:29, the same as with the contractor.
    It's 3:05 with no sign, where as many give up.
+
+## Since those reviews
+Their three bugs are mended. Of the points for the owner, 5 and 7 are settled by new rules in
+README.md, which also gives the limit in 1. The owner chose to leave 2, 3, 4, 6 and 8 as they are.
+The figures above are from before those rules.
