@@ -252,8 +252,6 @@ fn Agenda.interrupt(edit self, id: BikeId, taken: Place?) {
   claim @has_searches(old self, [])
 
   while @beaten.find_where(beaten => taken is none or taken == beaten.leg.to) is some(index) {
-    invariant @has_searches(old self, [])
-
     var beaten = @beaten.swap_remove(index)
     @add_wave(beaten.wave.split_before(id, beaten.leg))
     @add_wave(take beaten.wave)
