@@ -90,6 +90,9 @@ fn Search.walk_corridor(edit self, garage: Garage, layout: Layout, signs: Signs)
   // from one to the next in a single walk.
   var now = garage.now
   while signs.last_refresh(now) <= garage.now {
+    // So what they read is from the last refresh before they get there.
+    prove signs.last_refresh(now) == signs.last_refresh(garage.now)
+
     if @rider.follows_signs {
       @hopeful_aisles.remove_all(signs.full_aisles(@at_meters, @rider.bike))
     }

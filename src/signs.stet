@@ -15,7 +15,7 @@ data Post { at_meters: Amount, aisles: BitSet }
 
 pub type Signs {
   signage: Signage,
-  aisle_names: List<Text>,
+  aisle_names: List<Text>,  // for the claims about the posts
   posts: List<Post>,        // from the entrance inward
   with_room: List<BitSet>,  // for each kind of rack, the aisles that are shown to have one free
 }
