@@ -37,6 +37,12 @@ pub type Simulation {
 
   // Each other bike has one rider, who isn't searching twice at once, or after it has been parked.
   claim every id: BikeId { @riders.count(rider => rider.bike.id == id) <= 1 }
+  claim every rider in @riders {
+    every other in @riders {
+      if other.bike.id == rider.bike.id { other == rider }
+    }
+  }
+
   claim every id: BikeId {
     if @garage.holds(id) {
       is_in_backlog(id) or any rider in @riders { rider.bike.id == id }
