@@ -3,7 +3,9 @@ import random
 import server/scenarios { CommandResult, run_command }
 import ./bikes { Rack }
 import ./model { Counted, Diary }
+import ./riders { Mix }
 import ./study { Plan }
+import ./study_files { StudyFile, exactly, steady_riders }
 
 // Nothing here is left to chance, so the reports can be worked out by hand. One rider abandons a
 // bike each workday. They find aisle A's space in 8 seconds, or B's in 16, or in 32 if they try A
@@ -277,41 +279,24 @@ test "bad input is refused" with scenarios {
 }
 
 // One rider comes each workday to an aisle of 30 spaces, and abandons their bike.
-const lone_rider_study = """
-  \{
-    "garage": \{ "aisles": [\{ "name": "A", "at_meters": 10, "length_meters": 15, "lower": 30 }] },
-    "trains": [\{ "leaves": "08:00" }],
-    "riders": \{
-      "commuters_per_weekday": 1,
-      "cannot_lift_percent": 0,
-      "follow_signs_percent": 100,
-      "usual_aisle_percent": 0,
-      "never_return_percent": 100,
-      "long_trip_percent": 0,
-      "early_seconds": \{ "min": 300, "max": 300 },
-      "patience_seconds": \{ "min": 120, "max": 120 }
-    },
-    CHOICES
-  }
-  """
+const filling_aisle = StudyFile {
+  aisles: [`{ "name": "A", "at_meters": 10, "length_meters": 15, "lower": 30 }`],
+  riders: Mix { ..steady_riders(1, early: 300, patience: 120), never_return_percent: 100.0 },
+}
 
-const entrance_sign = `"signs": { "entrance": { "positions": [{ "at_meters": 0 }] } }`
+const entrance_sign = `"entrance": { "positions": [{ "at_meters": 0 }] }`
 const half_yearly = `"half-yearly": { "every_days": 182, "tag_after_days": 28, "notice_days": 28 }`
 const monthly = `"monthly": { "every_days": 28, "tag_after_days": 21, "notice_days": 14 }`
 
-fn lone_rider(rounds: [Str], has_sign: Bool = false) -> Text {
-  signs = if has_sign { ", {entrance_sign}" } else { "" }
-  lone_rider_study.replace("CHOICES", "\"rounds\": \{ {rounds.join(", ")} }{signs}")
-}
-
-fn expect_report(study: Str, options: Str, stdout: Str) {
+fn expect_report(study: StudyFile, options: Str, stdout: Str) {
   with_tool(() => {
-    scenarios.write_file("study", study)
+    scenarios.write_file("study", study.json())
     expect run_command("study {options}") == CommandResult { stdout }
   })
 }
 
 test "the ranking says when the run was too short for some rounds" with scenarios {
+  study = StudyFile { ..filling_aisle, rounds: [half_yearly, monthly] }
   stdout = """
     30 spaces, and 20 visits a month.
     2 runs of 6 months from an empty garage, with seed 1.
@@ -330,10 +315,11 @@ test "the ranking says when the run was too short for some rounds" with scenario
     Rounds "half-yearly" removed no bike. One abandoned on the first morning would go in month 8, so raise --months.
 
     """
-  expect_report(lone_rider([half_yearly, monthly]), "--months 6 --runs 2", stdout)
+  expect_report(study, "--months 6 --runs 2", stdout)
 }
 
 test "one plan's report says when the run was too short for its rounds" with scenarios {
+  study = StudyFile { ..filling_aisle, rounds: [half_yearly, monthly] }
   stdout = """
     30 spaces, and 20 visits a month.
     2 runs of 7 months from an empty garage, with seed 1.
@@ -361,14 +347,11 @@ test "one plan's report says when the run was too short for its rounds" with sce
     Rounds "half-yearly" removed no bike. One abandoned on the first morning would go in month 8, so raise --months.
 
     """
-  expect_report(
-    lone_rider([half_yearly, monthly]),
-    "--months 7 --runs 2 --rounds half-yearly",
-    stdout,
-  )
+  expect_report(study, "--months 7 --runs 2 --rounds half-yearly", stdout)
 }
 
 test "half-yearly rounds remove their first bikes in month 8, and then get no line" with scenarios {
+  study = StudyFile { ..filling_aisle, rounds: [half_yearly, monthly] }
   stdout = """
     30 spaces, and 20 visits a month.
     2 runs of 8 months from an empty garage, with seed 1.
@@ -395,20 +378,20 @@ test "half-yearly rounds remove their first bikes in month 8, and then get no li
     A      xxxxxxxxxxxx............................   21.0      -     -
 
     """
-  expect_report(
-    lone_rider([half_yearly, monthly]),
-    "--months 8 --runs 2 --rounds half-yearly",
-    stdout,
-  )
+  expect_report(study, "--months 8 --runs 2 --rounds half-yearly", stdout)
 }
 
 test "rounds that removed no bike get one line each, in the file's order" with scenarios {
-  rounds = [
-    `"slow": { "every_days": 7, "tag_after_days": 14, "notice_days": 14 }`,
-    `"just-in-time": { "every_days": 7, "tag_after_days": 14, "notice_days": 13 }`,
-    `"at-once": { "every_days": 100, "tag_after_days": 0, "notice_days": 56 }`,
-    `"late": { "every_days": 10, "tag_after_days": 21, "notice_days": 25 }`,
-  ]
+  study = StudyFile {
+    ..filling_aisle,
+    signs: [entrance_sign],
+    rounds: [
+      `"slow": { "every_days": 7, "tag_after_days": 14, "notice_days": 14 }`,
+      `"just-in-time": { "every_days": 7, "tag_after_days": 14, "notice_days": 13 }`,
+      `"at-once": { "every_days": 100, "tag_after_days": 0, "notice_days": 56 }`,
+      `"late": { "every_days": 10, "tag_after_days": 21, "notice_days": 25 }`,
+    ],
+  }
 
   stdout = """
     30 spaces, and 20 visits a month.
@@ -437,13 +420,14 @@ test "rounds that removed no bike get one line each, in the file's order" with s
     Rounds "late" removed no bike. One abandoned on the first morning would go in month 2, so raise --months.
 
     """
-  expect_report(lone_rider(rounds, has_sign: true), "--months 1 --runs 2", stdout)
+  expect_report(study, "--months 1 --runs 2", stdout)
 }
 
 test "rounds that had the time but found no bike to remove don't ask for more months"
     with scenarios {
   weekly = `"weekly": { "every_days": 7, "tag_after_days": 14, "notice_days": 7 }`
-  study = lone_rider([weekly, half_yearly]).replace(`return_percent": 100`, `return_percent": 0`)
+  riders = Mix { ..filling_aisle.riders, never_return_percent: 0.0 }
+  study = StudyFile { ..filling_aisle, riders, rounds: [weekly, half_yearly] }
   stdout = """
     30 spaces, and 20 visits a month.
     2 runs of 1 month from an empty garage, with seed 1.
@@ -467,6 +451,7 @@ test "rounds that had the time but found no bike to remove don't ask for more mo
 }
 
 test "a report says nothing of rounds that it didn't play" with scenarios {
+  study = StudyFile { ..filling_aisle, signs: [entrance_sign], rounds: [half_yearly, monthly] }
   stdout = """
     30 spaces, and 20 visits a month.
     2 runs of 2 months from an empty garage, with seed 1.
@@ -487,17 +472,13 @@ test "a report says nothing of rounds that it didn't play" with scenarios {
     A      xxxxxxxxxxxxxxxxxxxxxxxxxxxxxxxxxxxxxxxx    0.0      -     -
 
     """
-  expect_report(
-    lone_rider([half_yearly, monthly], has_sign: true),
-    "--months 2 --runs 2 --signs entrance",
-    stdout,
-  )
+  expect_report(study, "--months 2 --runs 2 --signs entrance", stdout)
 }
 
 test "rounds that removed no bike are named as they are in the verdict" with scenarios {
-  sly = half_yearly.replace("half-yearly", `\u001b[2J\n\"é`)
+  sly = `"\u001b[2J\n\"é": { "every_days": 182, "tag_after_days": 28, "notice_days": 28 }`
   with_tool(() => {
-    scenarios.write_file("sly", lone_rider([sly]))
+    scenarios.write_file("sly", StudyFile { ..filling_aisle, rounds: [sly] }.json())
     printed = run_command("sly --months 1 --runs 1").stdout
     name = "\"\u{fffd}[2J\u{fffd}\"é\""
     expect printed.contains("\nNext: signs \"none\" with rounds {name}.\n")
@@ -585,10 +566,9 @@ test "either report ends by naming just those of its rounds that removed no bike
 }
 
 // The racks are full after a week, and riders have a quarter of an hour for their train.
-fn small_garage() -> Text {
-  lone_rider([])
-    .replace(`"lower": 30`, `"lower": 5`)
-    .replace(`"min": 300, "max": 300`, `"min": 900, "max": 900`)
+const small_garage = StudyFile {
+  aisles: [`{ "name": "A", "at_meters": 10, "length_meters": 15, "lower": 5 }`],
+  riders: Mix { ..steady_riders(1, early: 900, patience: 120), never_return_percent: 100.0 },
 }
 
 test "a rider who parks in the street may still catch their train" with scenarios {
@@ -602,11 +582,11 @@ test "a rider who parks in the street may still catch their train" with scenario
     none   none       0.0      0.0    0:32    0:32  15.0      0.0     0.0      0.0        0.0
 
     """
-  expect_report(small_garage(), "--months 1 --runs 2", stdout)
+  expect_report(small_garage, "--months 1 --runs 2", stdout)
 }
 
 test "a street that takes longer than riders have costs them their train" with scenarios {
-  study = small_garage().replace(`"aisles"`, `"street_seconds": 901, "aisles"`)
+  study = StudyFile { ..small_garage, garage_fields: [`"street_seconds": 901`] }
   stdout = """
     5 spaces, and 20 visits a month.
     2 runs of 1 month from an empty garage, with seed 1.
@@ -620,40 +600,24 @@ test "a street that takes longer than riders have costs them their train" with s
   expect_report(study, "--months 1 --runs 2", stdout)
 }
 
-// Nothing about these riders is left to chance, and none of them abandons a bike.
-fn steady_riders(commuters: Int, early_seconds: Int = 120) -> Text {
-  """
-    "trains": [\{ "leaves": "08:00" }],
-    "riders": \{
-      "commuters_per_weekday": {commuters},
-      "cannot_lift_percent": 0,
-      "follow_signs_percent": 100,
-      "usual_aisle_percent": 0,
-      "never_return_percent": 0,
-      "long_trip_percent": 0,
-      "early_seconds": \{ "min": {early_seconds}, "max": {early_seconds} },
-      "patience_seconds": \{ "min": 200, "max": 200 }
-    }
-    """
-}
-
-// `others` are the study's fields besides its garage and its rounds.
-fn study_of(aisles: [Str], rounds: [Str], others: Str) -> Text {
-  garage = "\"garage\": \{ \"aisles\": [{aisles.join(", ")}] }"
-  "\{ {garage}, \"rounds\": \{ {rounds.join(", ")} }, {others} }"
-}
-
 const forty_spaces = `{ "name": "A", "at_meters": 10, "length_meters": 20, "lower": 40 }`
 
 // Three riders come each workday, and are away for six days.
-fn travelers_study() -> Text {
-  rounds = [
-    `"all": { "every_days": 1, "tag_after_days": 2, "notice_days": 2 }`,
-    `"one": { "every_days": 1, "tag_after_days": 2, "notice_days": 2, "removals_per_day": 1 }`,
-  ]
+fn travelers_study() -> StudyFile {
+  riders = Mix {
+    ..steady_riders(3, early: 180, patience: 200),
+    long_trip_percent: 100.0,
+    long_trip_days: exactly(6),
+  }
 
-  trips = `"long_trip_percent": 100, "long_trip_days": { "min": 6, "max": 6 }`
-  study_of([forty_spaces], rounds, steady_riders(3, 180).replace(`"long_trip_percent": 0`, trips))
+  StudyFile {
+    aisles: [forty_spaces],
+    riders,
+    rounds: [
+      `"all": { "every_days": 1, "tag_after_days": 2, "notice_days": 2 }`,
+      `"one": { "every_days": 1, "tag_after_days": 2, "notice_days": 2, "removals_per_day": 1 }`,
+    ],
+  }
 }
 
 test "a limit leaves overdue bikes waiting, and spares the owners who are back in time"
@@ -680,7 +644,7 @@ test "a limit leaves overdue bikes waiting, and spares the owners who are back i
 test "the months show overdue bikes if any rounds in the file have a limit" with scenarios {
   (rounds, waiting) = each(("one", "6.0"), ("all", "0.0"), ("none", "0.0"))
   with_tool(() => {
-    scenarios.write_file("study", travelers_study())
+    scenarios.write_file("study", travelers_study().json())
     printed = run_command("study --months 2 --runs 2 --rounds {rounds}").stdout
     lines = printed.lines()
     expect lines[7].ends_with("owner  overdue") and lines[8].ends_with("came back  waiting")
@@ -691,15 +655,22 @@ test "the months show overdue bikes if any rounds in the file have a limit" with
 test "more abandoned bikes than spaces, or a limit of none, is bad input" with scenarios {
   cellar = `{ "name": "Cellar", "at_meters": 20, "length_meters": 20, "lower": 40, "upper": 10, "abandoned": { "upper": 11 } }`
   van = `"van": { "every_days": 7, "tag_after_days": 14, "notice_days": 7, "removals_per_day": 4 }`
+  no_hands =
+    `"van": { "every_days": 7, "tag_after_days": 14, "notice_days": 7, "removals_per_day": 0 }`
+  sound = StudyFile {
+    aisles: [forty_spaces],
+    riders: steady_riders(6, early: 120, patience: 200),
+    rounds: [van],
+  }
+
   with_tool(() => {
-    scenarios.write_file("overfull", study_of([forty_spaces, cellar], [van], steady_riders(6)))
+    scenarios.write_file("overfull", StudyFile { ..sound, aisles: [forty_spaces, cellar] }.json())
     expect run_command("overfull") == CommandResult {
       exit_code: 2,
       stderr: "garage: aisle \"Cellar\" has more abandoned bikes than upper spaces: 11 for 10\n",
     }
 
-    no_hands = van.replace(`day": 4`, `day": 0`)
-    scenarios.write_file("idle", study_of([forty_spaces], [no_hands], steady_riders(6)))
+    scenarios.write_file("idle", StudyFile { ..sound, rounds: [no_hands] }.json())
     expect run_command("idle") == CommandResult {
       exit_code: 2,
       stderr: "garage: \"rounds.*.removals_per_day\": must be 1 to 1000000\n",
@@ -708,15 +679,17 @@ test "more abandoned bikes than spaces, or a limit of none, is bad input" with s
 }
 
 test "the ranking gives the day on which each plan cleared the backlog" with scenarios {
-  aisles = [
-    `{ "name": "A", "at_meters": 10, "length_meters": 20, "lower": 40, "abandoned": { "lower": 40, "days": 30 } }`,
-  ]
-
-  rounds = [
-    `"contractor": { "every_days": 7, "tag_after_days": 14, "notice_days": 7 }`,
-    `"van": { "every_days": 7, "tag_after_days": 14, "notice_days": 7, "removals_per_day": 4 }`,
-    `"handcart": { "every_days": 7, "tag_after_days": 14, "notice_days": 21, "removals_per_day": 1 }`,
-  ]
+  study = StudyFile {
+    aisles: [
+      `{ "name": "A", "at_meters": 10, "length_meters": 20, "lower": 40, "abandoned": { "lower": 40, "days": 30 } }`,
+    ],
+    riders: steady_riders(6, early: 180, patience: 200),
+    rounds: [
+      `"contractor": { "every_days": 7, "tag_after_days": 14, "notice_days": 7 }`,
+      `"van": { "every_days": 7, "tag_after_days": 14, "notice_days": 7, "removals_per_day": 4 }`,
+      `"handcart": { "every_days": 7, "tag_after_days": 14, "notice_days": 21, "removals_per_day": 1 }`,
+    ],
+  }
 
   stdout = """
     40 spaces, and 120 visits a month.
@@ -735,19 +708,20 @@ test "the ranking gives the day on which each plan cleared the backlog" with sce
     Run by run on missed trains, the first won 2, lost 0 and tied 0.
 
     """
-  expect_report(study_of(aisles, rounds, steady_riders(6, 180)), "--months 2 --runs 2", stdout)
+  expect_report(study, "--months 2 --runs 2", stdout)
 }
 
 test "the months show the backlog that's left, and its oldest bikes go first" with scenarios {
-  aisles = [
-    `{ "name": "A", "at_meters": 10, "length_meters": 20, "lower": 20, "abandoned": { "lower": 20, "days": 20 } }`,
-    `{ "name": "B", "at_meters": 20, "length_meters": 20, "lower": 20, "abandoned": { "lower": 20, "days": 40 } }`,
-    `{ "name": "C", "at_meters": 30, "length_meters": 20, "lower": 20, "abandoned": { "lower": 10, "days": 90 } }`,
-  ]
-
-  rounds = [
-    `"van": { "every_days": 28, "tag_after_days": 14, "notice_days": 14, "removals_per_day": 1 }`,
-  ]
+  study = StudyFile {
+    aisles: [
+      `{ "name": "A", "at_meters": 10, "length_meters": 20, "lower": 20, "abandoned": { "lower": 20, "days": 20 } }`,
+      `{ "name": "B", "at_meters": 20, "length_meters": 20, "lower": 20, "abandoned": { "lower": 20, "days": 40 } }`,
+      `{ "name": "C", "at_meters": 30, "length_meters": 20, "lower": 20, "abandoned": { "lower": 10, "days": 90 } }`,
+    ],
+    rounds: [
+      `"van": { "every_days": 28, "tag_after_days": 14, "notice_days": 14, "removals_per_day": 1 }`,
+    ],
+  }
 
   stdout = """
     60 spaces, and 0 visits a month.
@@ -771,22 +745,20 @@ test "the months show the backlog that's left, and its oldest bikes go first" wi
     C      ........................................   20.0      -     -
 
     """
-  expect_report(
-    study_of(aisles, rounds, steady_riders(0)),
-    "--months 2 --runs 2 --rounds van",
-    stdout,
-  )
+  expect_report(study, "--months 2 --runs 2 --rounds van", stdout)
 }
 
 test "signs count the backlog's spaces as taken from the start" with scenarios {
-  aisles = [
-    `{ "name": "A", "at_meters": 5, "length_meters": 30, "lower": 4, "abandoned": { "lower": 4 } }`,
-    `{ "name": "B", "at_meters": 10, "length_meters": 10, "lower": 4 }`,
-  ]
+  study = StudyFile {
+    aisles: [
+      `{ "name": "A", "at_meters": 5, "length_meters": 30, "lower": 4, "abandoned": { "lower": 4 } }`,
+      `{ "name": "B", "at_meters": 10, "length_meters": 10, "lower": 4 }`,
+    ],
+    riders: steady_riders(2, early: 120, patience: 200),
+    signs: [`"entrance": { "positions": [{ "at_meters": 0 }], "refresh_seconds": 86400 }`],
+    rounds: [`"weekly": { "every_days": 7, "tag_after_days": 14, "notice_days": 7 }`],
+  }
 
-  rounds = [`"weekly": { "every_days": 7, "tag_after_days": 14, "notice_days": 7 }`]
-
-  signs = `"signs": { "entrance": { "positions": [{ "at_meters": 0 }], "refresh_seconds": 86400 } }`
   stdout = """
     8 spaces, and 40 visits a month.
     2 runs of 1 month from a backlog of 4 abandoned bikes, with seed 1.
@@ -804,22 +776,19 @@ test "signs count the backlog's spaces as taken from the start" with scenarios {
     Run by run on missed trains, the first won 0, lost 0 and tied 2.
 
     """
-  expect_report(
-    study_of(aisles, rounds, "{steady_riders(2)}, {signs}"),
-    "--months 1 --runs 2",
-    stdout,
-  )
+  expect_report(study, "--months 1 --runs 2", stdout)
 }
 
 test "bikes of one age go from the entrance inward, and then from the corridor" with scenarios {
-  aisles = [
-    `{ "name": "Far", "at_meters": 30, "length_meters": 8, "lower": 2, "upper": 2, "wide": 2, "abandoned": { "lower": 1, "upper": 1, "wide": 1 } }`,
-    `{ "name": "Near", "at_meters": 10, "length_meters": 8, "lower": 2, "upper": 2, "wide": 2, "abandoned": { "lower": 2, "upper": 1, "wide": 2 } }`,
-  ]
-
-  rounds = [
-    `"van": { "every_days": 28, "tag_after_days": 0, "notice_days": 20, "removals_per_day": 1 }`,
-  ]
+  study = StudyFile {
+    aisles: [
+      `{ "name": "Far", "at_meters": 30, "length_meters": 8, "lower": 2, "upper": 2, "wide": 2, "abandoned": { "lower": 1, "upper": 1, "wide": 1 } }`,
+      `{ "name": "Near", "at_meters": 10, "length_meters": 8, "lower": 2, "upper": 2, "wide": 2, "abandoned": { "lower": 2, "upper": 1, "wide": 2 } }`,
+    ],
+    rounds: [
+      `"van": { "every_days": 28, "tag_after_days": 0, "notice_days": 20, "removals_per_day": 1 }`,
+    ],
+  }
 
   stdout = """
     12 spaces, and 0 visits a month.
@@ -841,18 +810,15 @@ test "bikes of one age go from the entrance inward, and then from the corridor" 
     Near   ........................................    2.0    2.0   2.0
 
     """
-  expect_report(
-    study_of(aisles, rounds, steady_riders(0)),
-    "--months 1 --runs 2 --rounds van",
-    stdout,
-  )
+  expect_report(study, "--months 1 --runs 2 --rounds van", stdout)
 }
 
 test "with no abandoned bikes there's no backlog, whatever their days" with scenarios {
+  aged = `{ "name": "A", "at_meters": 10, "length_meters": 15, "lower": 30, "abandoned": { "days": 500 } }`
+  plain = StudyFile { ..filling_aisle, rounds: [half_yearly] }
   with_tool(() => {
-    scenarios.write_file("plain", lone_rider([half_yearly]))
-    aged = `"lower": 30, "abandoned": { "days": 500 }`
-    scenarios.write_file("aged", lone_rider([half_yearly]).replace(`"lower": 30`, aged))
+    scenarios.write_file("plain", plain.json())
+    scenarios.write_file("aged", StudyFile { ..plain, aisles: [aged] }.json())
     for options in ["--months 1", "--months 1 --rounds half-yearly"] {
       expect run_command("aged {options}") == run_command("plain {options}")
     }
@@ -860,15 +826,17 @@ test "with no abandoned bikes there's no backlog, whatever their days" with scen
 }
 
 test "with a backlog, rounds that removed no bike say when its first would go" with scenarios {
-  aisles = [
-    `{ "name": "A", "at_meters": 10, "length_meters": 10, "lower": 5, "wide": 1, "abandoned": { "wide": 1, "days": 10 } }`,
-    `{ "name": "B", "at_meters": 20, "length_meters": 10, "lower": 5, "abandoned": { "days": 500 } }`,
-  ]
-
-  rounds = [
-    `"slow": { "every_days": 28, "tag_after_days": 38, "notice_days": 28 }`,
-    `"slower": { "every_days": 28, "tag_after_days": 39, "notice_days": 28 }`,
-  ]
+  study = StudyFile {
+    aisles: [
+      `{ "name": "A", "at_meters": 10, "length_meters": 10, "lower": 5, "wide": 1, "abandoned": { "wide": 1, "days": 10 } }`,
+      `{ "name": "B", "at_meters": 20, "length_meters": 10, "lower": 5, "abandoned": { "days": 500 } }`,
+    ],
+    riders: steady_riders(1, early: 120, patience: 200),
+    rounds: [
+      `"slow": { "every_days": 28, "tag_after_days": 38, "notice_days": 28 }`,
+      `"slower": { "every_days": 28, "tag_after_days": 39, "notice_days": 28 }`,
+    ],
+  }
 
   stdout = """
     11 spaces, and 20 visits a month.
@@ -889,7 +857,7 @@ test "with a backlog, rounds that removed no bike say when its first would go" w
     Rounds "slower" removed no bike. The first of the backlog would go in month 4, so raise --months.
 
     """
-  expect_report(study_of(aisles, rounds, steady_riders(1)), "--months 2 --runs 2", stdout)
+  expect_report(study, "--months 2 --runs 2", stdout)
 }
 
 // Riders park just before the first midnight, so any bikes that they abandon then go before the
@@ -932,24 +900,20 @@ test "the staff's work agrees with the model, over runs that differ" with scenar
   })
 }
 
-fn patient_riders(commuters: Int, early_seconds: Int = 150) -> Text {
-  steady_riders(commuters, early_seconds)
-    .replace(`"min": 200, "max": 200`, `"min": 300, "max": 300`)
-}
-
 test "moving tagged bikes to the back saves trains while they wait to be removed" with scenarios {
-  aisles = [
-    `{ "name": "A", "at_meters": 5, "length_meters": 10, "lower": 4, "abandoned": { "lower": 4, "days": 60 } }`,
-    `{ "name": "Z", "at_meters": 50, "length_meters": 10, "lower": 8 }`,
-  ]
+  study = StudyFile {
+    aisles: [
+      `{ "name": "A", "at_meters": 5, "length_meters": 10, "lower": 4, "abandoned": { "lower": 4, "days": 60 } }`,
+      `{ "name": "Z", "at_meters": 50, "length_meters": 10, "lower": 8 }`,
+    ],
+    riders: steady_riders(3, early: 150, patience: 300),
+    signs: [`"door": { "positions": [{ "at_meters": 0 }] }`],
+    rounds: [
+      `"stay": { "every_days": 28, "tag_after_days": 21, "notice_days": 14, "removals_per_day": 1 }`,
+      `"back": { "every_days": 28, "tag_after_days": 21, "notice_days": 14, "removals_per_day": 1, "move_to": "Z" }`,
+    ],
+  }
 
-  rounds = [
-    `"stay": { "every_days": 28, "tag_after_days": 21, "notice_days": 14, "removals_per_day": 1 }`,
-    `"back": { "every_days": 28, "tag_after_days": 21, "notice_days": 14, "removals_per_day": 1, "move_to": "Z" }`,
-  ]
-
-  signs = `"signs": { "door": { "positions": [{ "at_meters": 0 }] } }`
-  study = study_of(aisles, rounds, "{patient_riders(3)}, {signs}")
   stdout = """
     12 spaces, and 60 visits a month.
     2 runs of 2 months from a backlog of 4 abandoned bikes, with seed 1.
@@ -973,14 +937,17 @@ test "moving tagged bikes to the back saves trains while they wait to be removed
 }
 
 test "the months show the bikes moved, and riders get the spaces that they left" with scenarios {
-  aisles = [
-    `{ "name": "A", "at_meters": 5, "length_meters": 10, "lower": 4, "abandoned": { "lower": 4, "days": 60 } }`,
-    `{ "name": "Z", "at_meters": 50, "length_meters": 10, "lower": 8 }`,
-  ]
+  study = StudyFile {
+    aisles: [
+      `{ "name": "A", "at_meters": 5, "length_meters": 10, "lower": 4, "abandoned": { "lower": 4, "days": 60 } }`,
+      `{ "name": "Z", "at_meters": 50, "length_meters": 10, "lower": 8 }`,
+    ],
+    riders: steady_riders(3, early: 150, patience: 300),
+    rounds: [
+      `"back": { "every_days": 28, "tag_after_days": 21, "notice_days": 60, "move_to": "Z" }`,
+    ],
+  }
 
-  rounds = [`"back": { "every_days": 28, "tag_after_days": 21, "notice_days": 60, "move_to": "Z" }`]
-
-  study = study_of(aisles, rounds, patient_riders(3))
   stdout = """
     12 spaces, and 60 visits a month.
     2 runs of 2 months from a backlog of 4 abandoned bikes, with seed 1.
@@ -1009,15 +976,17 @@ test "the months show the bikes moved, and riders get the spaces that they left"
 
 test "when the aisle can't take every tagged bike, those that have stood longest are moved"
     with scenarios {
-  aisles = [
-    `{ "name": "A", "at_meters": 5, "length_meters": 10, "lower": 4, "abandoned": { "lower": 3, "days": 30 } }`,
-    `{ "name": "B", "at_meters": 10, "length_meters": 10, "lower": 4, "abandoned": { "lower": 3, "days": 90 } }`,
-    `{ "name": "Z", "at_meters": 50, "length_meters": 10, "lower": 4 }`,
-  ]
+  study = StudyFile {
+    aisles: [
+      `{ "name": "A", "at_meters": 5, "length_meters": 10, "lower": 4, "abandoned": { "lower": 3, "days": 30 } }`,
+      `{ "name": "B", "at_meters": 10, "length_meters": 10, "lower": 4, "abandoned": { "lower": 3, "days": 90 } }`,
+      `{ "name": "Z", "at_meters": 50, "length_meters": 10, "lower": 4 }`,
+    ],
+    rounds: [
+      `"back": { "every_days": 28, "tag_after_days": 21, "notice_days": 40, "move_to": "Z" }`,
+    ],
+  }
 
-  rounds = [`"back": { "every_days": 28, "tag_after_days": 21, "notice_days": 40, "move_to": "Z" }`]
-
-  study = study_of(aisles, rounds, patient_riders(0))
   stdout = """
     12 spaces, and 0 visits a month.
     2 runs of 1 month from a backlog of 6 abandoned bikes, with seed 1.
@@ -1046,16 +1015,16 @@ test "when the aisle can't take every tagged bike, those that have stood longest
 
 test "later rounds move the bikes that found no place, and new spaces settle ties for removal"
     with scenarios {
-  aisles = [
-    `{ "name": "Z", "at_meters": 50, "length_meters": 10, "lower": 5 }`,
-    `{ "name": "A", "at_meters": 5, "length_meters": 10, "lower": 50, "abandoned": { "lower": 50, "days": 60 } }`,
-  ]
+  study = StudyFile {
+    aisles: [
+      `{ "name": "Z", "at_meters": 50, "length_meters": 10, "lower": 5 }`,
+      `{ "name": "A", "at_meters": 5, "length_meters": 10, "lower": 50, "abandoned": { "lower": 50, "days": 60 } }`,
+    ],
+    rounds: [
+      `"back": { "every_days": 14, "tag_after_days": 21, "notice_days": 14, "removals_per_day": 1, "move_to": "Z" }`,
+    ],
+  }
 
-  rounds = [
-    `"back": { "every_days": 14, "tag_after_days": 21, "notice_days": 14, "removals_per_day": 1, "move_to": "Z" }`,
-  ]
-
-  study = study_of(aisles, rounds, patient_riders(0))
   stdout = """
     55 spaces, and 0 visits a month.
     2 runs of 2 months from a backlog of 50 abandoned bikes, with seed 1.
@@ -1082,20 +1051,25 @@ test "later rounds move the bikes that found no place, and new spaces settle tie
 
 test "owners who are back in time collect their moved bikes, and the others lose them"
     with scenarios {
-  aisles = [
-    `{ "name": "A", "at_meters": 5, "length_meters": 10, "lower": 10 }`,
-    `{ "name": "Z", "at_meters": 50, "length_meters": 10, "lower": 10 }`,
-  ]
+  riders = Mix {
+    ..steady_riders(1, early: 150, patience: 300),
+    long_trip_percent: 100.0,
+    long_trip_days: exactly(10),
+  }
 
-  rounds = [
-    `"kind": { "every_days": 7, "tag_after_days": 2, "notice_days": 14, "move_to": "Z" }`,
-    `"harsh": { "every_days": 7, "tag_after_days": 2, "notice_days": 3, "move_to": "Z" }`,
-    `"stay": { "every_days": 7, "tag_after_days": 2, "notice_days": 3 }`,
-  ]
+  study = StudyFile {
+    aisles: [
+      `{ "name": "A", "at_meters": 5, "length_meters": 10, "lower": 10 }`,
+      `{ "name": "Z", "at_meters": 50, "length_meters": 10, "lower": 10 }`,
+    ],
+    riders,
+    rounds: [
+      `"kind": { "every_days": 7, "tag_after_days": 2, "notice_days": 14, "move_to": "Z" }`,
+      `"harsh": { "every_days": 7, "tag_after_days": 2, "notice_days": 3, "move_to": "Z" }`,
+      `"stay": { "every_days": 7, "tag_after_days": 2, "notice_days": 3 }`,
+    ],
+  }
 
-  trips = `"long_trip_percent": 100, "long_trip_days": { "min": 10, "max": 10 }`
-  riders = patient_riders(1).replace(`"long_trip_percent": 0`, trips)
-  study = study_of(aisles, rounds, riders)
   stdout = """
     20 spaces, and 20 visits a month.
     2 runs of 2 months from an empty garage, with seed 1.
@@ -1119,14 +1093,17 @@ test "owners who are back in time collect their moved bikes, and the others lose
 }
 
 test "staff fill the aisle from its far end, and riders use the rest of it" with scenarios {
-  aisles = [
-    `{ "name": "A", "at_meters": 5, "length_meters": 10, "upper": 3, "abandoned": { "upper": 3, "days": 60 } }`,
-    `{ "name": "Z", "at_meters": 20, "length_meters": 60, "lower": 6, "upper": 6, "abandoned": { "lower": 1, "days": 60 } }`,
-  ]
+  study = StudyFile {
+    aisles: [
+      `{ "name": "A", "at_meters": 5, "length_meters": 10, "upper": 3, "abandoned": { "upper": 3, "days": 60 } }`,
+      `{ "name": "Z", "at_meters": 20, "length_meters": 60, "lower": 6, "upper": 6, "abandoned": { "lower": 1, "days": 60 } }`,
+    ],
+    riders: steady_riders(4, early: 180, patience: 300),
+    rounds: [
+      `"back": { "every_days": 28, "tag_after_days": 21, "notice_days": 60, "move_to": "Z" }`,
+    ],
+  }
 
-  rounds = [`"back": { "every_days": 28, "tag_after_days": 21, "notice_days": 60, "move_to": "Z" }`]
-
-  study = study_of(aisles, rounds, patient_riders(4, 180))
   stdout = """
     15 spaces, and 80 visits a month.
     2 runs of 1 month from a backlog of 4 abandoned bikes, with seed 1.
@@ -1154,17 +1131,17 @@ test "staff fill the aisle from its far end, and riders use the rest of it" with
 
 test "staff remove bikes before they move any, and moves don't count toward the limit"
     with scenarios {
-  aisles = [
-    `{ "name": "A", "at_meters": 5, "length_meters": 10, "lower": 5, "abandoned": { "lower": 5, "days": 60 } }`,
-    `{ "name": "Z", "at_meters": 50, "length_meters": 10, "lower": 8 }`,
-  ]
+  study = StudyFile {
+    aisles: [
+      `{ "name": "A", "at_meters": 5, "length_meters": 10, "lower": 5, "abandoned": { "lower": 5, "days": 60 } }`,
+      `{ "name": "Z", "at_meters": 50, "length_meters": 10, "lower": 8 }`,
+    ],
+    rounds: [
+      `"all": { "every_days": 28, "tag_after_days": 21, "notice_days": 0, "move_to": "Z" }`,
+      `"two": { "every_days": 28, "tag_after_days": 21, "notice_days": 0, "removals_per_day": 2, "move_to": "Z" }`,
+    ],
+  }
 
-  rounds = [
-    `"all": { "every_days": 28, "tag_after_days": 21, "notice_days": 0, "move_to": "Z" }`,
-    `"two": { "every_days": 28, "tag_after_days": 21, "notice_days": 0, "removals_per_day": 2, "move_to": "Z" }`,
-  ]
-
-  study = study_of(aisles, rounds, patient_riders(0))
   stdout = """
     13 spaces, and 0 visits a month.
     2 runs of 1 month from a backlog of 5 abandoned bikes, with seed 1.
@@ -1185,16 +1162,17 @@ test "staff remove bikes before they move any, and moves don't count toward the 
 }
 
 test "an unknown aisle to move to is bad input, whichever plan is played" with scenarios {
-  aisles = [`{ "name": "A", "at_meters": 5, "length_meters": 10, "lower": 5 }`]
+  study = StudyFile {
+    aisles: [`{ "name": "A", "at_meters": 5, "length_meters": 10, "lower": 5 }`],
+    riders: steady_riders(1, early: 150, patience: 300),
+    rounds: [
+      `"back": { "every_days": 28, "tag_after_days": 21, "notice_days": 14, "move_to": "Cellar" }`,
+    ],
+  }
 
-  rounds = [
-    `"back": { "every_days": 28, "tag_after_days": 21, "notice_days": 14, "move_to": "Cellar" }`,
-  ]
-
-  study = study_of(aisles, rounds, patient_riders(1))
   options = each("", " --rounds none", " --rounds back")
   with_tool(() => {
-    scenarios.write_file("study", study)
+    scenarios.write_file("study", study.json())
     expect run_command("study{options}") == CommandResult {
       exit_code: 2,
       stderr: "garage: the rounds \"back\" move bikes to an unknown aisle, \"Cellar\"\n",
@@ -1224,26 +1202,22 @@ test "the bikes moved agree with the model, and are shown even for rounds that m
   })
 }
 
-fn tireless_riders(commuters: Int, early_seconds: Int = 150) -> Text {
-  steady_riders(commuters, early_seconds).replace(
-    `patience_seconds": { "min": 200, "max": 200`,
-    `patience_seconds": { "min": 600, "max": 600`,
-  )
-}
-
 test "staff clear the aisle nearest the entrance first, wherever the file lists it" with scenarios {
-  aisles: List<Str> = [
+  aisles: List<Text> = [
     `{ "name": "East", "at_meters": 90, "length_meters": 10, "lower": 40, "abandoned": { "lower": 30, "days": 100 } }`,
     `{ "name": "West", "at_meters": 5, "length_meters": 10, "lower": 10, "abandoned": { "lower": 10, "days": 100 } }`,
   ]
 
-  rounds = [
-    `"handcart": { "every_days": 28, "tag_after_days": 21, "notice_days": 0, "removals_per_day": 1 }`,
-    `"contractor": { "every_days": 28, "tag_after_days": 21, "notice_days": 14, "removals_per_day": 40 }`,
-  ]
-
   listed = if each(false, true) { aisles.reversed() } else { aisles }
-  study = study_of(listed, rounds, tireless_riders(4))
+  study = StudyFile {
+    aisles: listed,
+    riders: steady_riders(4, early: 150, patience: 600),
+    rounds: [
+      `"handcart": { "every_days": 28, "tag_after_days": 21, "notice_days": 0, "removals_per_day": 1 }`,
+      `"contractor": { "every_days": 28, "tag_after_days": 21, "notice_days": 14, "removals_per_day": 40 }`,
+    ],
+  }
+
   stdout = """
     50 spaces, and 80 visits a month.
     2 runs of 2 months from a backlog of 40 abandoned bikes, with seed 1.
@@ -1264,15 +1238,16 @@ test "staff clear the aisle nearest the entrance first, wherever the file lists 
 }
 
 test "older bikes go first, and then aisles equally far in go by name" with scenarios {
-  aisles = [
-    `{ "name": "9", "at_meters": 10, "length_meters": 10, "lower": 20, "abandoned": { "lower": 20, "days": 50 } }`,
-    `{ "name": "10", "at_meters": 10, "length_meters": 10, "lower": 20, "abandoned": { "lower": 20, "days": 50 } }`,
-    `{ "name": "1", "at_meters": 30, "length_meters": 10, "lower": 20, "abandoned": { "lower": 3, "days": 51 } }`,
-  ]
-
-  rounds = [
-    `"handcart": { "every_days": 28, "tag_after_days": 21, "notice_days": 0, "removals_per_day": 1 }`,
-  ]
+  study = StudyFile {
+    aisles: [
+      `{ "name": "9", "at_meters": 10, "length_meters": 10, "lower": 20, "abandoned": { "lower": 20, "days": 50 } }`,
+      `{ "name": "10", "at_meters": 10, "length_meters": 10, "lower": 20, "abandoned": { "lower": 20, "days": 50 } }`,
+      `{ "name": "1", "at_meters": 30, "length_meters": 10, "lower": 20, "abandoned": { "lower": 3, "days": 51 } }`,
+    ],
+    rounds: [
+      `"handcart": { "every_days": 28, "tag_after_days": 21, "notice_days": 0, "removals_per_day": 1 }`,
+    ],
+  }
 
   stdout = """
     60 spaces, and 0 visits a month.
@@ -1295,18 +1270,17 @@ test "older bikes go first, and then aisles equally far in go by name" with scen
     1      ........................................   20.0      -     -
 
     """
-  expect_report(
-    study_of(aisles, rounds, tireless_riders(0)),
-    "--months 1 --runs 2 --rounds handcart",
-    stdout,
-  )
+  expect_report(study, "--months 1 --runs 2 --rounds handcart", stdout)
 }
 
 test "riders try aisles that are equally far in by name" with scenarios {
-  aisles = [
-    `{ "name": "right", "at_meters": 10, "length_meters": 10, "lower": 8 }`,
-    `{ "name": "left", "at_meters": 10, "length_meters": 20, "lower": 4 }`,
-  ]
+  study = StudyFile {
+    aisles: [
+      `{ "name": "right", "at_meters": 10, "length_meters": 10, "lower": 8 }`,
+      `{ "name": "left", "at_meters": 10, "length_meters": 20, "lower": 4 }`,
+    ],
+    riders: steady_riders(5, early: 150, patience: 600),
+  }
 
   stdout = """
     12 spaces, and 100 visits a month.
@@ -1329,23 +1303,21 @@ test "riders try aisles that are equally far in by name" with scenarios {
     left   ########################################    0.0      -     -
 
     """
-  expect_report(
-    study_of(aisles, [], tireless_riders(5)),
-    "--months 2 --runs 2 --signs none",
-    stdout,
-  )
+  expect_report(study, "--months 2 --runs 2 --signs none", stdout)
 }
 
 test "of bikes of one age, those nearest the entrance are moved first" with scenarios {
-  aisles = [
-    `{ "name": "A", "at_meters": 60, "length_meters": 10, "lower": 5 }`,
-    `{ "name": "B", "at_meters": 20, "length_meters": 10, "lower": 4, "abandoned": { "lower": 4, "days": 50 } }`,
-    `{ "name": "C", "at_meters": 5, "length_meters": 10, "lower": 4, "abandoned": { "lower": 4, "days": 50 } }`,
-  ]
-
-  rounds = [
-    `"wheeled": { "every_days": 28, "tag_after_days": 21, "notice_days": 40, "move_to": "A" }`,
-  ]
+  study = StudyFile {
+    aisles: [
+      `{ "name": "A", "at_meters": 60, "length_meters": 10, "lower": 5 }`,
+      `{ "name": "B", "at_meters": 20, "length_meters": 10, "lower": 4, "abandoned": { "lower": 4, "days": 50 } }`,
+      `{ "name": "C", "at_meters": 5, "length_meters": 10, "lower": 4, "abandoned": { "lower": 4, "days": 50 } }`,
+    ],
+    riders: steady_riders(2, early: 120, patience: 600),
+    rounds: [
+      `"wheeled": { "every_days": 28, "tag_after_days": 21, "notice_days": 40, "move_to": "A" }`,
+    ],
+  }
 
   stdout = """
     13 spaces, and 40 visits a month.
@@ -1370,11 +1342,7 @@ test "of bikes of one age, those nearest the entrance are moved first" with scen
     Rounds "wheeled" removed no bike. The first of the backlog would go in month 2, so raise --months.
 
     """
-  expect_report(
-    study_of(aisles, rounds, tireless_riders(2, 120)),
-    "--months 1 --runs 2 --rounds wheeled",
-    stdout,
-  )
+  expect_report(study, "--months 1 --runs 2 --rounds wheeled", stdout)
 }
 
 fn busy_study(aisles: [Text], stairs_at_meters: Int) -> Text {
@@ -1440,14 +1408,20 @@ test "the order of the aisles in the file changes only the order of the picture'
 }
 
 test "an aisle with next to no space for a rider is next to never their usual one" with scenarios {
-  aisles = [
-    `{ "name": "Hall", "at_meters": 10, "length_meters": 10, "lower": 100000 }`,
-    `{ "name": "Loft", "at_meters": 200, "length_meters": 5, "lower": 1, "upper": 100000 }`,
-  ]
+  riders = Mix {
+    ..steady_riders(2, early: 150, patience: 600),
+    cannot_lift_percent: 100.0,
+    usual_aisle_percent: 100.0,
+  }
 
-  riders = tireless_riders(2)
-    .replace(`"cannot_lift_percent": 0`, `"cannot_lift_percent": 100`)
-    .replace(`"usual_aisle_percent": 0`, `"usual_aisle_percent": 100`)
+  study = StudyFile {
+    aisles: [
+      `{ "name": "Hall", "at_meters": 10, "length_meters": 10, "lower": 100000 }`,
+      `{ "name": "Loft", "at_meters": 200, "length_meters": 5, "lower": 1, "upper": 100000 }`,
+    ],
+    riders,
+  }
+
   stdout = """
     200,001 spaces, and 40 visits a month.
     1 run of 1 month from an empty garage, with seed 1.
@@ -1458,7 +1432,7 @@ test "an aisle with next to no space for a rider is next to never their usual on
     none   none       0.0      0.0    0:08    0:08   0.0      0.0     0.0      0.0        0.0
 
     """
-  expect_report(study_of(aisles, [], riders), "--months 1 --runs 1", stdout)
+  expect_report(study, "--months 1 --runs 1", stdout)
 }
 
 test "a sign at each of 40 aisles does as well as one at the entrance, and blank ones as none"
@@ -1474,14 +1448,13 @@ test "a sign at each of 40 aisles does as well as one at the entrance, and blank
     blank.push("\{ {at}, \"shows\": [] }")
   }
 
-  others = """
-    {tireless_riders(50, 200)},
-    "signs": \{
-      "entrance": \{ "positions": [\{ "at_meters": 0 }], "refresh_seconds": 10 },
-      "per-aisle": \{ "positions": [{per_aisle.join(", ")}], "refresh_seconds": 10 },
-      "blank": \{ "positions": [{blank.join(", ")}] }
-    }
-    """
+  signs: List<Text> = [
+    `"entrance": { "positions": [{ "at_meters": 0 }], "refresh_seconds": 10 }`,
+    "\"per-aisle\": \{ \"positions\": [{per_aisle.join(", ")}], \"refresh_seconds\": 10 }",
+    "\"blank\": \{ \"positions\": [{blank.join(", ")}] }",
+  ]
+
+  study = StudyFile { aisles, riders: steady_riders(50, early: 200, patience: 600), signs }
   stdout = """
     200 spaces, and 1,000 visits a month.
     2 runs of 2 months from a backlog of 135 abandoned bikes, with seed 1.
@@ -1499,14 +1472,17 @@ test "a sign at each of 40 aisles does as well as one at the entrance, and blank
     Run by run on missed trains, the first won 0, lost 0 and tied 2.
 
     """
-  expect_report(study_of([aisles.join(", ")], [], others), "--months 2 --runs 2", stdout)
+  expect_report(study, "--months 2 --runs 2", stdout)
 }
 
 test "riders who are all equally early fill the aisles one after another" with scenarios {
-  aisles = [
-    `{ "name": "A", "at_meters": 30, "length_meters": 100, "lower": 200, "upper": 200 }`,
-    `{ "name": "B", "at_meters": 60, "length_meters": 100, "lower": 100, "upper": 100 }`,
-  ]
+  study = StudyFile {
+    aisles: [
+      `{ "name": "A", "at_meters": 30, "length_meters": 100, "lower": 200, "upper": 200 }`,
+      `{ "name": "B", "at_meters": 60, "length_meters": 100, "lower": 100, "upper": 100 }`,
+    ],
+    riders: steady_riders(620, early: 300, patience: 600),
+  }
 
   stdout = """
     600 spaces, and 12,400 visits a month.
@@ -1518,21 +1494,24 @@ test "riders who are all equally early fill the aisles one after another" with s
     none   none    4600.0   4600.0    1:26    4:44  400.0      0.0     0.0      0.0        0.0
 
     """
-  expect_report(study_of(aisles, [], tireless_riders(620, 300)), "--months 1 --runs 1", stdout)
+  expect_report(study, "--months 1 --runs 1", stdout)
 }
 
 // README.md gives these limits of the line on rounds that removed no bike.
 test "rounds that removed no bike may still save trains, by moving bikes" with scenarios {
-  aisles = [
-    `{ "name": "A", "at_meters": 5, "length_meters": 10, "lower": 4, "abandoned": { "lower": 4, "days": 60 } }`,
-    `{ "name": "Z", "at_meters": 50, "length_meters": 10, "lower": 8 }`,
-  ]
+  study = StudyFile {
+    aisles: [
+      `{ "name": "A", "at_meters": 5, "length_meters": 10, "lower": 4, "abandoned": { "lower": 4, "days": 60 } }`,
+      `{ "name": "Z", "at_meters": 50, "length_meters": 10, "lower": 8 }`,
+    ],
+    riders: steady_riders(3, early: 150, patience: 300),
+    rounds: [
+      `"back": { "every_days": 28, "tag_after_days": 21, "notice_days": 365, "move_to": "Z" }`,
+    ],
+  }
 
-  rounds = [
-    `"back": { "every_days": 28, "tag_after_days": 21, "notice_days": 365, "move_to": "Z" }`,
-  ]
   with_tool(() => {
-    scenarios.write_file("study", study_of(aisles, rounds, patient_riders(3)))
+    scenarios.write_file("study", study.json())
     printed = run_command("study --months 1 --runs 1").stdout
     expect printed.contains("\nnone   back       3.0 ")
       and printed.contains("\nnone   none      60.0 ")
@@ -1541,16 +1520,20 @@ test "rounds that removed no bike may still save trains, by moving bikes" with s
 }
 
 test "a run may be too short for some rounds without the report saying so" with scenarios {
-  study = lone_rider([`"slow": { "every_days": 91, "tag_after_days": 91, "notice_days": 28 }`])
+  study = StudyFile {
+    ..filling_aisle,
+    rounds: [`"slow": { "every_days": 91, "tag_after_days": 91, "notice_days": 28 }`],
+  }
+
   with_tool(() => {
     // A bike left on the first afternoon hasn't stood long enough by the second round.
-    scenarios.write_file("afternoon", study.replace("08:00", "13:00"))
+    scenarios.write_file("afternoon", StudyFile { ..study, train: "13:00" }.json())
     expect run_command("afternoon --runs 1").stdout
       .ends_with("\nRounds \"slow\" removed no bike.\n")
     expect not run_command("afternoon --runs 1 --months 8").stdout.contains("removed no bike")
 
     // The first morning's has, so that one bike goes within the 6 months, and there's no line.
-    scenarios.write_file("morning", study)
+    scenarios.write_file("morning", study.json())
     printed = run_command("morning --runs 1").stdout
     row = printed.lines().first_where(line => line.starts_with("none   slow ")) else panic("no row")
     expect row.words().get(9) == "0.2" and not printed.contains("removed no bike")
