@@ -11,49 +11,54 @@ import ./study_files { StudyFile, exactly, steady_riders }
 // bike each workday. They find aisle A's space in 8 seconds, or B's in 16, or in 32 if they try A
 // first, which costs them their train. The street always does. The rounds empty both spaces every
 // Monday at noon.
-const tiny_study = """
-  \{
-    "garage": \{ "aisles": [
-      \{ "name": "A", "at_meters": 0, "length_meters": 10, "lower": 1 },
-      \{ "name": "B", "at_meters": 10, "length_meters": 10, "lower": 1 }
-    ] },
-    "trains": [\{ "leaves": "08:00" }],
-    "riders": \{
-      "commuters_per_weekday": 1,
-      "never_return_percent": 100,
-      "follow_signs_percent": 100,
-      "usual_aisle_percent": 0,
-      "early_seconds": \{ "min": 120, "max": 120 }
-    },
-    "signs": \{ "door": \{ "positions": [\{ "at_meters": 0 }] } },
-    "rounds": \{ "weekly": \{ "every_days": 7, "tag_after_days": 0, "notice_days": 0 } }
-  }
+fn tiny_study(signs_name: Str = "door") -> Text {
   """
+    \{
+      "garage": \{ "aisles": [
+        \{ "name": "A", "at_meters": 0, "length_meters": 10, "lower": 1 },
+        \{ "name": "B", "at_meters": 10, "length_meters": 10, "lower": 1 }
+      ] },
+      "trains": [\{ "leaves": "08:00" }],
+      "riders": \{
+        "commuters_per_weekday": 1,
+        "never_return_percent": 100,
+        "follow_signs_percent": 100,
+        "usual_aisle_percent": 0,
+        "early_seconds": \{ "min": 120, "max": 120 }
+      },
+      "signs": \{ "{signs_name}": \{ "positions": [\{ "at_meters": 0 }] } },
+      "rounds": \{ "weekly": \{ "every_days": 7, "tag_after_days": 0, "notice_days": 0 } }
+    }
+    """
+}
 
 // Here each run turns out differently, so the reports are worked out from the plain model.
-const chancy_study = """
-  \{
-    "garage": \{ "street_seconds": 45, "aisles": [
-      \{ "name": "A", "at_meters": 0, "length_meters": 15, "lower": 2, "upper": 1 },
-      \{ "name": "B", "at_meters": 20, "length_meters": 25, "lower": 2, "upper": 3, "wide": 2 }
-    ] },
-    "trains": [\{ "leaves": "08:00" }],
-    "riders": \{
-      "commuters_per_weekday": 4,
-      "weekend_parkers_per_week": 1,
-      "cargo_bikes_per_weekday": 1,
-      "never_return_percent": 3,
-      "long_trip_percent": 3,
-      "early_seconds": \{ "min": 100, "max": 220 },
-      "patience_seconds": \{ "min": 0, "max": 80 }
-    },
-    "signs": \{ "door": \{ "positions": [\{ "at_meters": 0 }] } },
-    "rounds": \{
-      "quick": \{ "every_days": 7, "tag_after_days": 3, "notice_days": 2 },
-      "often": \{ "every_days": 5, "tag_after_days": 3, "notice_days": 3 }
-    }
-  }
+fn chancy_study(often_moves_bikes: Bool = false) -> Text {
+  move_to = if often_moves_bikes { `, "move_to": "B"` } else { "" }
   """
+    \{
+      "garage": \{ "street_seconds": 45, "aisles": [
+        \{ "name": "A", "at_meters": 0, "length_meters": 15, "lower": 2, "upper": 1 },
+        \{ "name": "B", "at_meters": 20, "length_meters": 25, "lower": 2, "upper": 3, "wide": 2 }
+      ] },
+      "trains": [\{ "leaves": "08:00" }],
+      "riders": \{
+        "commuters_per_weekday": 4,
+        "weekend_parkers_per_week": 1,
+        "cargo_bikes_per_weekday": 1,
+        "never_return_percent": 3,
+        "long_trip_percent": 3,
+        "early_seconds": \{ "min": 100, "max": 220 },
+        "patience_seconds": \{ "min": 0, "max": 80 }
+      },
+      "signs": \{ "door": \{ "positions": [\{ "at_meters": 0 }] } },
+      "rounds": \{
+        "quick": \{ "every_days": 7, "tag_after_days": 3, "notice_days": 2 },
+        "often": \{ "every_days": 5, "tag_after_days": 3, "notice_days": 3{move_to} }
+      }
+    }
+    """
+}
 
 const bare_study = """
   \{
@@ -63,14 +68,14 @@ const bare_study = """
   }
   """
 
-fn with_tool(scene: fn()) {
-  files = [("tiny", tiny_study), ("chancy", chancy_study), ("bare", bare_study), ("bad", "\{}")]
-  scenarios.run(
-    main,
-    autostart: false,
-    files: files.map(((name, text)) => (name, text.bytes)),
-    scene,
-  )
+// Runs the command on a study file that holds this text.
+fn run_on(study: Str, options: Str = "") -> CommandResult {
+  var outcome = CommandResult {}
+  scenarios.run(main, autostart: false, files: [("study", study.bytes)], () => {
+    outcome = run_command("study {options}")
+  })
+
+  outcome
 }
 
 test "plans are ranked by missed trains" with scenarios {
@@ -91,9 +96,7 @@ test "plans are ranked by missed trains" with scenarios {
     Run by run on missed trains, the first won 3, lost 0 and tied 0.
 
     """
-  with_tool(() => {
-    expect run_command("tiny --months 2 --runs 3") == CommandResult { stdout }
-  })
+  expect run_on(tiny_study(), "--months 2 --runs 3") == CommandResult { stdout }
 }
 
 test "one plan is shown month by month" with scenarios {
@@ -118,9 +121,7 @@ test "one plan is shown month by month" with scenarios {
     B      xxxxxxxxxxxxxxxxxxxxxxxxxxxxxxxxxxxxxxxx    0.0      -     -
 
     """
-  with_tool(() => {
-    expect run_command("tiny --months 2 --runs 3 --rounds weekly") == CommandResult { stdout }
-  })
+  expect run_on(tiny_study(), "--months 2 --runs 3 --rounds weekly") == CommandResult { stdout }
 }
 
 // No mean of 7 runs, or of their 14 months, is halfway between two tenths.
@@ -159,16 +160,16 @@ fn last_columns(diary: Diary, months: Int) -> Text {
   (times + totals.map(total => mean(total, months * runs))).join(" ")
 }
 
-// The lines of the chancy study's report, with one space between their columns.
-fn chancy_report(options: Str) -> List<Text> {
-  printed = run_command("chancy --months 2 --runs {runs} {options}")
+// The lines of a report on the runs that are modeled, with one space between their columns.
+fn report_lines(study: Str, options: Str = "") -> List<Text> {
+  printed = run_on(study, "--months 2 --runs {runs} {options}")
   expect printed.exit_code == 0 and printed.stderr == ""
   printed.stdout.lines().map(line => line.words().list().join(" "))
 }
 
 test "the ranking's means and verdict agree with the model, over runs that differ" with scenarios {
   seed = 2
-  study = Study.parse(chancy_study)
+  study = Study.parse(chancy_study())
   plans = study.plans().map(plan => Modeled(study, plan, seed))
   ranked = plans.sorted_by(plan => (missed(plan.during([0, 1])), came_back(plan.during([0, 1]))))
   rows = ranked.map(modeled => {
@@ -186,14 +187,12 @@ test "the ranking's means and verdict agree with the model, over runs that diffe
   // The seed is chosen so that no two can be mixed up.
   expect Set.of([0, won, lost, tied]).size == 4
 
-  with_tool(() => {
-    lines = chancy_report("--seed {seed}")
-    expect lines[0] == "10 spaces, and 104 visits a month."
-    expect lines[1] == "7 runs of 2 months from an empty garage, with seed {seed}."
-    expect lines[6..12] == rows
-    expect lines.last()
-      == "Run by run on missed trains, the first won {won}, lost {lost} and tied {tied}."
-  })
+  lines = report_lines(chancy_study(), "--seed {seed}")
+  expect lines[0] == "10 spaces, and 104 visits a month."
+  expect lines[1] == "7 runs of 2 months from an empty garage, with seed {seed}."
+  expect lines[6..12] == rows
+  expect lines.last()
+    == "Run by run on missed trains, the first won {won}, lost {lost} and tied {tied}."
 }
 
 fn aisle_row(name: Str, spaces: [Counted]) -> Text {
@@ -216,7 +215,7 @@ fn aisle_row(name: Str, spaces: [Counted]) -> Text {
 
 test "one plan's months and aisles agree with the model, over runs that differ" with scenarios {
   seed = each(2, 3)
-  study = Study.parse(chancy_study)
+  study = Study.parse(chancy_study())
   modeled = Modeled(study, study.find_plan("door", each("none", "quick")), seed)
   months = List.filled_by(2, month => {
     diary = modeled.during([month])
@@ -230,13 +229,11 @@ test "one plan's months and aisles agree with the model, over runs that differ" 
     aisle_row(["A", "B"][aisle], last_count.filter(space => space.aisle == aisle))
   })
 
-  with_tool(() => {
-    rounds = if modeled.plan.rounds is none { "" } else { " --rounds quick" }
-    lines = chancy_report("--seed {seed} --signs door{rounds}")
-    expect lines[0] == "10 spaces, and 104 visits a month."
-    expect lines[9..11] == months
-    expect lines[16..] == aisles
-  })
+  rounds = if modeled.plan.rounds is none { "" } else { " --rounds quick" }
+  lines = report_lines(chancy_study(), "--seed {seed} --signs door{rounds}")
+  expect lines[0] == "10 spaces, and 104 visits a month."
+  expect lines[9..11] == months
+  expect lines[16..] == aisles
 }
 
 test "a study with no spaces, riders or choices gets one row, and no verdict" with scenarios {
@@ -250,32 +247,29 @@ test "a study with no spaces, riders or choices gets one row, and no verdict" wi
     none   none       0.0      0.0       -       -   0.0      0.0     0.0      0.0        0.0
 
     """
-  with_tool(() => { expect run_command("bare") == CommandResult { stdout } })
+  expect run_on(bare_study) == CommandResult { stdout }
 }
 
 test "a name from the file can't send commands to the terminal" with scenarios {
-  with_tool(() => {
-    scenarios.write_file("sly", tiny_study.replace("door", `\u001b[2J`))
-    printed = run_command("sly --months 1 --runs 1").stdout
-    expect printed.count("[2J") == 3 and not printed.bytes.has(0x1b)
-  })
+  printed = run_on(tiny_study(signs_name: `\u001b[2J`), "--months 1 --runs 1").stdout
+  expect printed.count("[2J") == 3 and not printed.bytes.has(0x1b)
 }
 
 test "bad input is refused" with scenarios {
-  with_tool(() => {
+  scenarios.run(main, autostart: false, () => {
     expect run_command("x")
       == CommandResult { exit_code: 2, stderr: "garage: \"x\": no such file or folder\n" }
-    expect run_command("bad")
-      == CommandResult { exit_code: 2, stderr: "garage: \"garage\": is needed\n" }
-    expect run_command("tiny --signs neon") == CommandResult {
-      exit_code: 2,
-      stderr: "garage: no signs are named \"neon\". Choose from: none, door\n",
-    }
-
-    expect run_command("tiny --rounds daily").exit_code == 2
-    expect run_command("tiny --months 0").exit_code == 2
-    expect run_command("tiny --runs 0").exit_code == 2
   })
+
+  expect run_on("\{}") == CommandResult { exit_code: 2, stderr: "garage: \"garage\": is needed\n" }
+  expect run_on(tiny_study(), "--signs neon") == CommandResult {
+    exit_code: 2,
+    stderr: "garage: no signs are named \"neon\". Choose from: none, door\n",
+  }
+
+  expect run_on(tiny_study(), "--rounds daily").exit_code == 2
+  expect run_on(tiny_study(), "--months 0").exit_code == 2
+  expect run_on(tiny_study(), "--runs 0").exit_code == 2
 }
 
 // One rider comes each workday to an aisle of 30 spaces, and abandons their bike.
@@ -289,10 +283,7 @@ const half_yearly = `"half-yearly": { "every_days": 182, "tag_after_days": 28, "
 const monthly = `"monthly": { "every_days": 28, "tag_after_days": 21, "notice_days": 14 }`
 
 fn expect_report(study: StudyFile, options: Str, stdout: Str) {
-  with_tool(() => {
-    scenarios.write_file("study", study.json())
-    expect run_command("study {options}") == CommandResult { stdout }
-  })
+  expect run_on(study.json(), options) == CommandResult { stdout }
 }
 
 test "the ranking says when the run was too short for some rounds" with scenarios {
@@ -477,34 +468,34 @@ test "a report says nothing of rounds that it didn't play" with scenarios {
 
 test "rounds that removed no bike are named as they are in the verdict" with scenarios {
   sly = `"\u001b[2J\n\"é": { "every_days": 182, "tag_after_days": 28, "notice_days": 28 }`
-  with_tool(() => {
-    scenarios.write_file("sly", StudyFile { ..filling_aisle, rounds: [sly] }.json())
-    printed = run_command("sly --months 1 --runs 1").stdout
-    name = "\"\u{fffd}[2J\u{fffd}\"é\""
-    expect printed.contains("\nNext: signs \"none\" with rounds {name}.\n")
-    expect printed.contains("\nRounds {name} removed no bike. ")
-  })
+  printed =
+    run_on(StudyFile { ..filling_aisle, rounds: [sly] }.json(), "--months 1 --runs 1").stdout
+  name = "\"\u{fffd}[2J\u{fffd}\"é\""
+  expect printed.contains("\nNext: signs \"none\" with rounds {name}.\n")
+  expect printed.contains("\nRounds {name} removed no bike. ")
 }
 
 // Few bikes are left behind here, so the same rounds may remove one in some runs and not in others.
 // Whether it found a space can depend on the sign, as these riders try just one aisle.
-const sparse_study = """
-  \{
-    "garage": \{ "aisles": [
-      \{ "name": "A", "at_meters": 0, "length_meters": 10, "lower": 1 },
-      \{ "name": "B", "at_meters": 10, "length_meters": 10, "lower": 1 }
-    ] },
-    "trains": [\{ "leaves": "07:00" }, \{ "leaves": "08:00" }],
-    "riders": \{
-      "commuters_per_weekday": 2,
-      "never_return_percent": 3,
-      "long_trip_percent": 3,
-      "patience_seconds": \{ "min": 0, "max": 0 }
-    },
-    "signs": \{ "door": \{ "positions": [\{ "at_meters": 0 }] } },
-    "rounds": \{ ROUNDS }
-  }
+fn sparse_study(rounds: [Text]) -> Text {
   """
+    \{
+      "garage": \{ "aisles": [
+        \{ "name": "A", "at_meters": 0, "length_meters": 10, "lower": 1 },
+        \{ "name": "B", "at_meters": 10, "length_meters": 10, "lower": 1 }
+      ] },
+      "trains": [\{ "leaves": "07:00" }, \{ "leaves": "08:00" }],
+      "riders": \{
+        "commuters_per_weekday": 2,
+        "never_return_percent": 3,
+        "long_trip_percent": 3,
+        "patience_seconds": \{ "min": 0, "max": 0 }
+      },
+      "signs": \{ "door": \{ "positions": [\{ "at_meters": 0 }] } },
+      "rounds": \{ {rounds.join(", ")} }
+    }
+    """
+}
 
 // What the model says that a report of these plans should end with.
 fn modeled_warnings(study: Study, plans: [Plan], series: Series) -> List<Text> {
@@ -543,7 +534,7 @@ test "either report ends by naming just those of its rounds that removed no bike
     "\"{names[index]}\": \{ {fields} }"
   })
 
-  source = sparse_study.replace("ROUNDS", choices.join(", "))
+  source = sparse_study(choices)
   study = Study.parse(source)
   reports: List<(Str, List<Plan>)> = [
     ("", study.plans()),
@@ -551,18 +542,15 @@ test "either report ends by naming just those of its rounds that removed no bike
     ("--rounds c", [study.find_plan("none", "c")]),
   ]
 
-  with_tool(() => {
-    scenarios.write_file("sparse", source)
-    for (options, plans) in reports {
-      printed = run_command("sparse --months {months} --runs {run_count} --seed {seed} {options}")
-      lines = printed.stdout.lines()
-      last_of_the_rest = if options == "" { "Run by run " } else { "B " }
-      end = lines.find_where(line => line.starts_with(last_of_the_rest)) else panic("no report")
-      warnings = modeled_warnings(study, plans, Series { months, runs: run_count, seed })
-      expect lines[end + 1..].map(line => "{line}")
-        == if warnings.is_empty() { warnings } else { [""] + warnings }
-    }
-  })
+  for (options, plans) in reports {
+    printed = run_on(source, "--months {months} --runs {run_count} --seed {seed} {options}")
+    lines = printed.stdout.lines()
+    last_of_the_rest = if options == "" { "Run by run " } else { "B " }
+    end = lines.find_where(line => line.starts_with(last_of_the_rest)) else panic("no report")
+    warnings = modeled_warnings(study, plans, Series { months, runs: run_count, seed })
+    expect lines[end + 1..].map(line => "{line}")
+      == if warnings.is_empty() { warnings } else { [""] + warnings }
+  }
 }
 
 // The racks are full after a week, and riders have a quarter of an hour for their train.
@@ -643,13 +631,10 @@ test "a limit leaves overdue bikes waiting, and spares the owners who are back i
 
 test "the months show overdue bikes if any rounds in the file have a limit" with scenarios {
   (rounds, waiting) = each(("one", "6.0"), ("all", "0.0"), ("none", "0.0"))
-  with_tool(() => {
-    scenarios.write_file("study", travelers_study().json())
-    printed = run_command("study --months 2 --runs 2 --rounds {rounds}").stdout
-    lines = printed.lines()
-    expect lines[7].ends_with("owner  overdue") and lines[8].ends_with("came back  waiting")
-    expect lines[9..11].all(line => line.ends_with(" {waiting}"))
-  })
+  printed = run_on(travelers_study().json(), "--months 2 --runs 2 --rounds {rounds}").stdout
+  lines = printed.lines()
+  expect lines[7].ends_with("owner  overdue") and lines[8].ends_with("came back  waiting")
+  expect lines[9..11].all(line => line.ends_with(" {waiting}"))
 }
 
 test "more abandoned bikes than spaces, or a limit of none, is bad input" with scenarios {
@@ -663,19 +648,15 @@ test "more abandoned bikes than spaces, or a limit of none, is bad input" with s
     rounds: [van],
   }
 
-  with_tool(() => {
-    scenarios.write_file("overfull", StudyFile { ..sound, aisles: [forty_spaces, cellar] }.json())
-    expect run_command("overfull") == CommandResult {
-      exit_code: 2,
-      stderr: "garage: aisle \"Cellar\" has more abandoned bikes than upper spaces: 11 for 10\n",
-    }
+  expect run_on(StudyFile { ..sound, aisles: [forty_spaces, cellar] }.json()) == CommandResult {
+    exit_code: 2,
+    stderr: "garage: aisle \"Cellar\" has more abandoned bikes than upper spaces: 11 for 10\n",
+  }
 
-    scenarios.write_file("idle", StudyFile { ..sound, rounds: [no_hands] }.json())
-    expect run_command("idle") == CommandResult {
-      exit_code: 2,
-      stderr: "garage: \"rounds.*.removals_per_day\": must be 1 to 1000000\n",
-    }
-  })
+  expect run_on(StudyFile { ..sound, rounds: [no_hands] }.json()) == CommandResult {
+    exit_code: 2,
+    stderr: "garage: \"rounds.*.removals_per_day\": must be 1 to 1000000\n",
+  }
 }
 
 test "the ranking gives the day on which each plan cleared the backlog" with scenarios {
@@ -816,13 +797,10 @@ test "bikes of one age go from the entrance inward, and then from the corridor" 
 test "with no abandoned bikes there's no backlog, whatever their days" with scenarios {
   aged = `{ "name": "A", "at_meters": 10, "length_meters": 15, "lower": 30, "abandoned": { "days": 500 } }`
   plain = StudyFile { ..filling_aisle, rounds: [half_yearly] }
-  with_tool(() => {
-    scenarios.write_file("plain", plain.json())
-    scenarios.write_file("aged", StudyFile { ..plain, aisles: [aged] }.json())
-    for options in ["--months 1", "--months 1 --rounds half-yearly"] {
-      expect run_command("aged {options}") == run_command("plain {options}")
-    }
-  })
+  for options in ["--months 1", "--months 1 --rounds half-yearly"] {
+    expect run_on(StudyFile { ..plain, aisles: [aged] }.json(), options)
+      == run_on(plain.json(), options)
+  }
 }
 
 test "with a backlog, rounds that removed no bike say when its first would go" with scenarios {
@@ -862,23 +840,27 @@ test "with a backlog, rounds that removed no bike say when its first would go" w
 
 // Riders park just before the first midnight, so any bikes that they abandon then go before the
 // backlog's. That makes some runs slower to clear it than others.
-const night_study = """
-  \{
-    "garage": \{ "aisles": [
-      \{ "name": "A", "at_meters": 0, "length_meters": 10, "lower": 30, "abandoned": \{ "lower": 4 } }
-    ] },
-    "trains": [\{ "leaves": "00:01" }],
-    "riders": \{ "commuters_per_weekday": 4, "never_return_percent": 50 },
-    "rounds": \{
-      "cart": \{ "every_days": 7, "tag_after_days": 7, "notice_days": NOTICE, "removals_per_day": 1 }
-    }
-  }
+fn night_study(notice_days: Int) -> Text {
   """
+    \{
+      "garage": \{ "aisles": [
+        \{ "name": "A", "at_meters": 0, "length_meters": 10, "lower": 30, "abandoned": \{ "lower": 4 } }
+      ] },
+      "trains": [\{ "leaves": "00:01" }],
+      "riders": \{ "commuters_per_weekday": 4, "never_return_percent": 50 },
+      "rounds": \{
+        "cart": \{
+          "every_days": 7, "tag_after_days": 7, "notice_days": {notice_days}, "removals_per_day": 1
+        }
+      }
+    }
+    """
+}
 
 test "the staff's work agrees with the model, over runs that differ" with scenarios {
   // The longer notice leaves time to clear the backlog in some runs, but not in all.
   (notice, is_cleared) = each((16, true), (43, false))
-  source = night_study.replace("NOTICE", "{notice}")
+  source = night_study(notice)
   study = Study.parse(source)
   diaries = Modeled(study, study.find_plan("none", "cart"), 1).diaries
   days = diaries.filter_map(diary => model.cleared_on(diary, 4)).sorted()
@@ -889,15 +871,13 @@ test "the staff's work agrees with the model, over runs that differ" with scenar
     (mean(bikes.count(bike => bike.is_overdue)), mean(bikes.count(bike => bike.is_backlog)))
   })
 
-  with_tool(() => {
-    scenarios.write_file("chancy", source)
-    row = chancy_report("").first_where(line => line.starts_with("none cart ")) else panic("no row")
-    expect row.ends_with(" {left[1].0} {cleared}")
-    lines = chancy_report("--rounds cart")
-    for month, (overdue, backlog) in left {
-      expect lines[9 + month].ends_with(" {overdue} {backlog}")
-    }
-  })
+  row = report_lines(source).first_where(line => line.starts_with("none cart "))
+    else panic("no row")
+  expect row.ends_with(" {left[1].0} {cleared}")
+  lines = report_lines(source, "--rounds cart")
+  for month, (overdue, backlog) in left {
+    expect lines[9 + month].ends_with(" {overdue} {backlog}")
+  }
 }
 
 test "moving tagged bikes to the back saves trains while they wait to be removed" with scenarios {
@@ -1170,36 +1150,30 @@ test "an unknown aisle to move to is bad input, whichever plan is played" with s
     ],
   }
 
-  options = each("", " --rounds none", " --rounds back")
-  with_tool(() => {
-    scenarios.write_file("study", study.json())
-    expect run_command("study{options}") == CommandResult {
-      exit_code: 2,
-      stderr: "garage: the rounds \"back\" move bikes to an unknown aisle, \"Cellar\"\n",
-    }
-  })
+  options = each("", "--rounds none", "--rounds back")
+  expect run_on(study.json(), options) == CommandResult {
+    exit_code: 2,
+    stderr: "garage: the rounds \"back\" move bikes to an unknown aisle, \"Cellar\"\n",
+  }
 }
 
 test "the bikes moved agree with the model, and are shown even for rounds that move none"
     with scenarios {
-  source = chancy_study.replace(`"notice_days": 3`, `"notice_days": 3, "move_to": "B"`)
+  source = chancy_study(often_moves_bikes: true)
   study = Study.parse(source)
   rounds = each("none", "quick", "often")
   diaries = Modeled(study, study.find_plan("door", rounds), 1).diaries
   moves = diaries.flat_map(diary => diary.moves)
   expect moves.is_empty() == (rounds != "often")
 
-  with_tool(() => {
-    scenarios.write_file("chancy", source)
-    row = chancy_report("").first_where(line => line.starts_with("door {rounds} "))
-      else panic("no row")
-    expect row.words().get(9) == mean(moves.size, 2 * runs)
-    lines = chancy_report("--signs door --rounds {rounds}")
-    expect lines[8].ends_with("tagged moved removed came back")
-    for month in 0..2 {
-      expect lines[9 + month].words().get(9) == mean(moves.count(move => move.month == month))
-    }
-  })
+  row = report_lines(source).first_where(line => line.starts_with("door {rounds} "))
+    else panic("no row")
+  expect row.words().get(9) == mean(moves.size, 2 * runs)
+  lines = report_lines(source, "--signs door --rounds {rounds}")
+  expect lines[8].ends_with("tagged moved removed came back")
+  for month in 0..2 {
+    expect lines[9 + month].words().get(9) == mean(moves.count(move => move.month == month))
+  }
 }
 
 test "staff clear the aisle nearest the entrance first, wherever the file lists it" with scenarios {
@@ -1391,20 +1365,16 @@ test "the order of the aisles in the file changes only the order of the picture'
   rng.shuffle(edit order)
   listed = busy_study(aisles, 10 * stairs)
   shuffled = busy_study(order.map(index => aisles[index]), 10 * stairs)
-  with_tool(() => {
-    scenarios.write_file("listed", listed)
-    scenarios.write_file("shuffled", shuffled)
-    options = "--months 1 --runs 1 --seed {seed}"
-    expect run_command("shuffled {options}") == run_command("listed {options}")
+  options = "--months 1 --runs 1 --seed {seed}"
+  expect run_on(shuffled, options) == run_on(listed, options)
 
-    one_plan = "{options} --signs door --rounds cart"
-    printed = run_command("listed {one_plan}").stdout
-    lines = printed.lines()
-    rows = lines[15..19]
-    expect rows.map(row => row.cut(' ').0) == names
-    expect run_command("shuffled {one_plan}").stdout.lines()
-      == lines[..15] + order.map(index => rows[index]) + lines[19..]
-  })
+  one_plan = "{options} --signs door --rounds cart"
+  printed = run_on(listed, one_plan).stdout
+  lines = printed.lines()
+  rows = lines[15..19]
+  expect rows.map(row => row.cut(' ').0) == names
+  expect run_on(shuffled, one_plan).stdout.lines()
+    == lines[..15] + order.map(index => rows[index]) + lines[19..]
 }
 
 test "an aisle with next to no space for a rider is next to never their usual one" with scenarios {
@@ -1510,13 +1480,10 @@ test "rounds that removed no bike may still save trains, by moving bikes" with s
     ],
   }
 
-  with_tool(() => {
-    scenarios.write_file("study", study.json())
-    printed = run_command("study --months 1 --runs 1").stdout
-    expect printed.contains("\nnone   back       3.0 ")
-      and printed.contains("\nnone   none      60.0 ")
-    expect printed.contains("\nRounds \"back\" removed no bike. ")
-  })
+  printed = run_on(study.json(), "--months 1 --runs 1").stdout
+  expect printed.contains("\nnone   back       3.0 ")
+    and printed.contains("\nnone   none      60.0 ")
+  expect printed.contains("\nRounds \"back\" removed no bike. ")
 }
 
 test "a run may be too short for some rounds without the report saying so" with scenarios {
@@ -1525,17 +1492,14 @@ test "a run may be too short for some rounds without the report saying so" with 
     rounds: [`"slow": { "every_days": 91, "tag_after_days": 91, "notice_days": 28 }`],
   }
 
-  with_tool(() => {
-    // A bike left on the first afternoon hasn't stood long enough by the second round.
-    scenarios.write_file("afternoon", StudyFile { ..study, train: "13:00" }.json())
-    expect run_command("afternoon --runs 1").stdout
-      .ends_with("\nRounds \"slow\" removed no bike.\n")
-    expect not run_command("afternoon --runs 1 --months 8").stdout.contains("removed no bike")
+  // A bike left on the first afternoon hasn't stood long enough by the second round.
+  afternoon = StudyFile { ..study, train: "13:00" }
+  expect run_on(afternoon.json(), "--runs 1").stdout
+    .ends_with("\nRounds \"slow\" removed no bike.\n")
+  expect not run_on(afternoon.json(), "--runs 1 --months 8").stdout.contains("removed no bike")
 
-    // The first morning's has, so that one bike goes within the 6 months, and there's no line.
-    scenarios.write_file("morning", study.json())
-    printed = run_command("morning --runs 1").stdout
-    row = printed.lines().first_where(line => line.starts_with("none   slow ")) else panic("no row")
-    expect row.words().get(9) == "0.2" and not printed.contains("removed no bike")
-  })
+  // The first morning's has, so that one bike goes within the 6 months, and there's no line.
+  printed = run_on(study.json(), "--runs 1").stdout
+  row = printed.lines().first_where(line => line.starts_with("none   slow ")) else panic("no row")
+  expect row.words().get(9) == "0.2" and not printed.contains("removed no bike")
 }
