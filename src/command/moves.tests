@@ -117,7 +117,45 @@ test "when the aisle can't take every tagged bike, those that have stood longest
   expect_report(study, "--months 1 --runs 2 --rounds back", stdout)
 }
 
+// The bikes are all of one age and Z is nearest the entrance, so those that were moved there are
+// removed first. That makes room for 1 more at the second round, and for 5 at each one after it.
 test "later rounds move the bikes that found no place, and new spaces settle ties for removal"
+    with scenarios {
+  study = StudyFile {
+    aisles: [
+      `{ "name": "Z", "at_meters": 5, "length_meters": 10, "lower": 5 }`,
+      `{ "name": "A", "at_meters": 50, "length_meters": 10, "lower": 50, "abandoned": { "lower": 50, "days": 60 } }`,
+    ],
+    rounds: [
+      `"back": { "every_days": 14, "tag_after_days": 21, "notice_days": 14, "removals_per_day": 1, "move_to": "Z" }`,
+    ],
+  }
+
+  stdout = """
+    55 spaces, and 0 visits a month.
+    2 runs of 2 months from a backlog of 50 abandoned bikes, with seed 1.
+    Counts are means for a month of 28 days. Times are minutes:seconds.
+
+    The months under signs "none" with rounds "back".
+    The racks are counted at noon on each month's last Friday.
+
+            bikes    of them  missed  search  search  gave  despite   bikes  bikes    bikes      owner  overdue  backlog
+    month  inside  abandoned  trains  median     95%    up     room  tagged  moved  removed  came back  waiting     left
+        1    39.0       39.0     0.0       -       -   0.0      0.0    50.0    6.0     14.0        0.0     36.0     36.0
+        2    11.0       11.0     0.0       -       -   0.0      0.0     0.0   10.0     28.0        0.0      8.0      8.0
+
+    The aisles at the last count: x is abandoned, # is in use and . is free.
+
+                                                      free   free  free
+    aisle  spaces                                    lower  upper  wide
+    Z      ........................................    5.0      -     -
+    A      xxxxxxxxx...............................   39.0      -     -
+
+    """
+  expect_report(study, "--months 2 --runs 2 --rounds back", stdout)
+}
+
+test "of bikes of one age, those moved to the back go last, and keep that aisle full"
     with scenarios {
   study = StudyFile {
     aisles: [
