@@ -171,3 +171,19 @@ test "an unknown aisle to move to is bad input, whichever plan is played" with s
     stderr: "garage: the rounds \"back\" move bikes to an unknown aisle, \"Cellar\"\n",
   }
 }
+
+test "a sign that shows an unknown aisle is bad input, even if it isn't played" with scenarios {
+  study = StudyFile {
+    aisles: [
+      `{ "name": "A", "at_meters": 5, "length_meters": 20, "lower": 4, "abandoned": { "lower": 4 } }`,
+      `{ "name": "B", "at_meters": 15, "length_meters": 10, "lower": 4 }`,
+    ],
+    riders: steady_riders(2, early: 180, patience: 300),
+    signs: [`"door": { "positions": [{ "at_meters": 0, "shows": ["A", "Cellar"] }] }`],
+  }
+
+  expect run_on(study.json(), "--signs none") == CommandResult {
+    exit_code: 2,
+    stderr: "garage: the signs \"door\" show an unknown aisle, \"Cellar\"\n",
+  }
+}

@@ -302,3 +302,77 @@ test "staff remove bikes before they move any, and moves don't count toward the 
     """
   expect_report(study, "--months 1 --runs 2", stdout)
 }
+
+test "staff don't move a bike to an upper rack if its rider can't lift" with scenarios {
+  study = StudyFile {
+    aisles: [
+      `{ "name": "A", "at_meters": 5, "length_meters": 10, "lower": 20 }`,
+      `{ "name": "Z", "at_meters": 50, "length_meters": 10, "lower": 2, "upper": 6 }`,
+    ],
+    riders: Mix {
+      ..steady_riders(1, early: 180, patience: 300),
+      cannot_lift_percent: 100.0,
+      never_return_percent: 100.0,
+    },
+    rounds: [`"back": { "every_days": 7, "tag_after_days": 2, "notice_days": 40, "move_to": "Z" }`],
+  }
+
+  stdout = """
+    28 spaces, and 20 visits a month.
+    2 runs of 1 month from an empty garage, with seed 1.
+    Counts are means for a month of 28 days. Times are minutes:seconds.
+
+    The months under signs "none" with rounds "back".
+    The racks are counted at noon on each month's last Friday.
+
+            bikes    of them  missed  search  search  gave  despite   bikes  bikes    bikes      owner
+    month  inside  abandoned  trains  median     95%    up     room  tagged  moved  removed  came back
+        1    20.0       20.0     0.0    0:07    0:11   0.0      0.0    15.0    2.0      0.0        0.0
+
+    The aisles at the last count: x is abandoned, # is in use and . is free.
+
+                                                      free   free  free
+    aisle  spaces                                    lower  upper  wide
+    A      xxxxxxxxxxxxxxxxxxxxxxxxxxxxxxxxxxxx....    2.0      -     -
+    Z      xxxxxxxxxx..............................    0.0    6.0     -
+
+    Rounds "back" removed no bike. One abandoned on the first morning would go in month 2, so raise --months.
+
+    """
+  expect_report(study, "--months 1 --runs 2 --rounds back", stdout)
+}
+
+test "staff move the backlog's cargo bikes only to wide bays" with scenarios {
+  study = StudyFile {
+    aisles: [
+      `{ "name": "A", "at_meters": 5, "length_meters": 10, "wide": 4, "abandoned": { "wide": 4, "days": 30 } }`,
+      `{ "name": "Z", "at_meters": 50, "length_meters": 10, "lower": 6, "wide": 2 }`,
+    ],
+    riders: Mix { ..steady_riders(0, early: 300, patience: 300), cargo_bikes_per_weekday: 1 },
+    rounds: [`"back": { "every_days": 7, "tag_after_days": 2, "notice_days": 40, "move_to": "Z" }`],
+  }
+
+  stdout = """
+    12 spaces, and 20 visits a month.
+    2 runs of 1 month from a backlog of 4 abandoned bikes, with seed 1.
+    Counts are means for a month of 28 days. Times are minutes:seconds.
+
+    The months under signs "none" with rounds "back".
+    The racks are counted at noon on each month's last Friday.
+
+            bikes    of them  missed  search  search  gave  despite   bikes  bikes    bikes      owner  backlog
+    month  inside  abandoned  trains  median     95%    up     room  tagged  moved  removed  came back     left
+        1     5.0        4.0     0.0    0:06    0:06   0.0      0.0     4.0    2.0      0.0        0.0      4.0
+
+    The aisles at the last count: x is abandoned, # is in use and . is free.
+
+                                                      free   free  free
+    aisle  spaces                                    lower  upper  wide
+    A      xxxxxxxxxxxxxxxxxxxx##########..........      -      -   1.0
+    Z      xxxxxxxxxx..............................    6.0      -   0.0
+
+    Rounds "back" removed no bike. The first of the backlog would go in month 2, so raise --months.
+
+    """
+  expect_report(study, "--months 1 --runs 2 --rounds back", stdout)
+}

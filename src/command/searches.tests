@@ -128,3 +128,95 @@ test "riders who are all equally early fill the aisles one after another" with s
     """
   expect_report(study, "--months 1 --runs 1", stdout)
 }
+
+test "with the stairs partway along, riders fill the aisles on their way first" with scenarios {
+  study = StudyFile {
+    aisles: [
+      `{ "name": "A", "at_meters": 10, "length_meters": 10, "lower": 2 }`,
+      `{ "name": "B", "at_meters": 40, "length_meters": 10, "lower": 2 }`,
+      `{ "name": "C", "at_meters": 60, "length_meters": 10, "lower": 2 }`,
+    ],
+    garage_fields: [`"stairs_at_meters": 40`, `"platform_seconds": 30`],
+    riders: steady_riders(5, early: 106, patience: 300),
+  }
+
+  stdout = """
+    6 spaces, and 100 visits a month.
+    2 runs of 1 month from an empty garage, with seed 1.
+    Counts are means for a month of 28 days. Times are minutes:seconds.
+
+    The months under signs "none" with rounds "none".
+    The racks are counted at noon on each month's last Friday.
+
+            bikes    of them  missed  search  search  gave  despite   bikes    bikes      owner
+    month  inside  abandoned  trains  median     95%    up     room  tagged  removed  came back
+        1     5.0        0.0    40.0    0:52    1:24   0.0      0.0     0.0      0.0        0.0
+
+    The aisles at the last count: x is abandoned, # is in use and . is free.
+
+                                                      free   free  free
+    aisle  spaces                                    lower  upper  wide
+    A      ########################################    0.0      -     -
+    B      ########################################    0.0      -     -
+    C      ####################....................    1.0      -     -
+
+    """
+  expect_report(study, "--months 1 --runs 2 --signs none", stdout)
+}
+
+test "a rider who leaves a full aisle just as their patience runs out gives up" with scenarios {
+  study = StudyFile {
+    aisles: [
+      `{ "name": "A", "at_meters": 5, "length_meters": 20, "lower": 4, "abandoned": { "lower": 4 } }`,
+      `{ "name": "B", "at_meters": 15, "length_meters": 10, "lower": 4 }`,
+    ],
+    riders: steady_riders(2, early: 180, patience: 36),
+    signs: [`"door": { "positions": [{ "at_meters": 0 }] }`],
+  }
+
+  stdout = """
+    8 spaces, and 40 visits a month.
+    2 runs of 1 month from a backlog of 4 abandoned bikes, with seed 1.
+    Counts are means for a month of 28 days. Times are minutes:seconds.
+
+                   missed  in last  search  search  gave  despite   bikes    bikes      owner  cleared
+    signs  rounds  trains    month  median     95%    up     room  tagged  removed  came back   on day
+    door   none       0.0      0.0    0:14    0:16   0.0      0.0     0.0      0.0        0.0      >28
+    none   none      40.0     40.0    0:36    0:36  40.0     40.0     0.0      0.0        0.0      >28
+
+    First: signs "door" with rounds "none".
+    Next: signs "none" with rounds "none".
+    Run by run on missed trains, the first won 2, lost 0 and tied 0.
+
+    """
+  expect_report(study, "--months 1 --runs 2", stdout)
+}
+
+test "a rider with a second of patience left searches on, and an unread sign is no help"
+    with scenarios {
+  study = StudyFile {
+    aisles: [
+      `{ "name": "A", "at_meters": 5, "length_meters": 20, "lower": 4, "abandoned": { "lower": 4 } }`,
+      `{ "name": "B", "at_meters": 15, "length_meters": 10, "lower": 4 }`,
+    ],
+    riders: Mix { ..steady_riders(2, early: 180, patience: 37), follow_signs_percent: 0.0 },
+    signs: [`"door": { "positions": [{ "at_meters": 0 }] }`],
+  }
+
+  stdout = """
+    8 spaces, and 40 visits a month.
+    2 runs of 1 month from a backlog of 4 abandoned bikes, with seed 1.
+    Counts are means for a month of 28 days. Times are minutes:seconds.
+
+                   missed  in last  search  search  gave  despite   bikes    bikes      owner  cleared
+    signs  rounds  trains    month  median     95%    up     room  tagged  removed  came back   on day
+    none   none       0.0      0.0    0:46    0:48   0.0      0.0     0.0      0.0        0.0      >28
+    door   none       0.0      0.0    0:46    0:48   0.0      0.0     0.0      0.0        0.0      >28
+
+    First: signs "none" with rounds "none".
+    Next: signs "door" with rounds "none".
+    Run by run on missed trains, the first won 0, lost 0 and tied 2.
+
+    """
+  expect_report(study, "--months 1 --runs 2", stdout)
+}
