@@ -13,15 +13,25 @@ import ./search { Search }
 pub type Action = step(Box<Search>) | collect(BikeId)
 pub data Event { at: Moment, action: Action }
 
-fn Action.bike_number(self) -> Int {
-  match self {
-    :step(search) => Int(search.rider.bike.id)
-    :collect(id) => Int(id)
-  }
+trait Turn {
+  moment(self) -> Moment
+  bike_number(self) -> Int
 }
 
-fn is_earlier(a: Event, b: Event) -> Bool {
-  if a.at == b.at { a.action.bike_number() < b.action.bike_number() } else { a.at < b.at }
+// The order of turns. Finding a bike's number takes time, so that's only done to settle a tie.
+fn is_earlier<A: Turn, B: Turn>(a: A, b: B) -> Bool {
+  if a.moment() == b.moment() { a.bike_number() < b.bike_number() } else { a.moment() < b.moment() }
+}
+
+Event is Turn {
+  fn moment(self) -> Moment { @at }
+
+  fn bike_number(self) -> Int {
+    match @action {
+      :step(search) => Int(search.rider.bike.id)
+      :collect(id) => Int(id)
+    }
+  }
 }
 
 // Riders who reach one space at the same moment, and whose bikes can use the same racks.
@@ -35,10 +45,10 @@ fn Wave.first_bike(self) -> Bike {
   (@searches.peek() else panic("a wave has a rider")).rider.bike
 }
 
-fn Wave.bike_number(self) -> Int { Int(@first_bike().id) }
-
-fn is_earlier_wave(a: Wave, b: Wave) -> Bool {
-  if a.at == b.at { a.bike_number() < b.bike_number() } else { a.at < b.at }
+// A wave's turn is that of its first rider.
+Wave is Turn {
+  fn moment(self) -> Moment { @at }
+  fn bike_number(self) -> Int { Int(@first_bike().id) }
 }
 
 // A walk along an aisle, from one space to another.
@@ -157,7 +167,7 @@ pub fn Agenda.add(edit self, at: Moment, take action: Action) {
 fn Agenda.add_wave(edit self, take wave: Wave) {
   claim @has_searches(old self, wave.searches.items())
 
-  if not wave.searches.is_empty() { @waves.push(wave, is_earlier_wave) }
+  if not wave.searches.is_empty() { @waves.push(wave, is_earlier) }
 }
 
 // Takes the next event, unless it's after `end`. Once this has given one, nothing but that event
@@ -182,39 +192,45 @@ pub fn Agenda.next(edit self, garage: Garage, end: Moment?) -> Event? {
   loop {
     invariant @has_searches(old self, [])
 
-    is_wave = @is_wave_next()
-    at = if is_wave { @waves.peek()?.at } else { @events.peek()?.at }
-    if @beaten.first() is some(first) and first.wave.at != at {
-      @release_beaten()
-      continue
+    match @upcoming(end) {
+      :nothing => return none
+      :end_of_moment => @release_beaten()
+      :event => return @take_event()
+      :wave => {
+        wave = @waves.pop(is_earlier) else panic("a wave is next")
+        leg = wave.next_leg(garage) else return @let_first_act(wave)
+        @hold(wave, leg)
+      }
     }
-
-    if end is some(last) and (try at) > last { return none }
-    if not is_wave {
-      event = try @events.pop(is_earlier)
-      if event.action is :collect(id) { @interrupt(id, none) }
-      return event
-    }
-
-    var wave = @waves.pop(is_earlier_wave) else panic("a wave is next")
-    if wave.next_leg(garage) is some(leg) { @hold(wave, leg) } else { return @let_first_act(wave) }
   }
 }
 
-fn Agenda.is_wave_next(self) -> Bool {
-  wave = @waves.peek() else return false
-  event = @events.peek() else return true
-  if wave.at == event.at {
-    wave.bike_number() < event.action.bike_number()
-  } else {
-    wave.at < event.at
-  }
+// `end_of_moment` is what the beaten waves are waiting for.
+type Upcoming = event | wave | end_of_moment | nothing
+
+fn Agenda.upcoming(self, end: Moment?) -> Upcoming {
+  (first, at) = @first_turn() else return if @beaten.is_empty() { :nothing } else { :end_of_moment }
+  if @beaten.first() is some(beaten) and beaten.wave.at != at { return :end_of_moment }
+  if end is some(last) and at > last { :nothing } else { first }
+}
+
+// Whether an event or a wave has the first turn, and when.
+fn Agenda.first_turn(self) -> (Upcoming, Moment)? {
+  wave = @waves.peek() else return @events.peek().map(event => (Upcoming.event, event.at))
+  if @events.peek() is some(event) and is_earlier(event, wave) { return (:event, event.at) }
+  (:wave, wave.at)
+}
+
+fn Agenda.take_event(edit self) -> Event {
+  event = @events.pop(is_earlier) else panic("an event is next")
+  if event.action is :collect(id) { @interrupt(id, :may_free_a_space) }
+  event
 }
 
 fn Agenda.let_first_act(edit self, take wave: Wave) -> Event {
   var search = wave.searches.pop(is_drawn_first) else panic("a wave has a rider")
   search.head_for(wave.place)
-  @interrupt(search.rider.bike.id, wave.place)
+  @interrupt(search.rider.bike.id, :may_take(wave.place))
   event = Event { at: wave.at, action: :step(search) }
   @add_wave(wave)
   event
@@ -246,12 +262,22 @@ fn Agenda.release_beaten(edit self) {
   }
 }
 
-// This bike may be about to take a space, or with none, to leave one. Where that could matter to a
-// beaten wave, the riders who have had their turn go on, and the rest look again.
-fn Agenda.interrupt(edit self, id: BikeId, taken: Place?) {
+// What a bike's turn may do to the racks.
+type RackChange = may_take(Place) | may_free_a_space
+
+fn RackChange.could_alter(self, leg: Leg) -> Bool {
+  match self {
+    :may_take(place) => place == leg.to
+    :may_free_a_space => true
+  }
+}
+
+// This bike is about to have its turn. Where that could matter to a beaten wave, the riders who
+// have had theirs go on, and the rest look again.
+fn Agenda.interrupt(edit self, id: BikeId, change: RackChange) {
   claim @has_searches(old self, [])
 
-  while @beaten.find_where(beaten => taken is none or taken == beaten.leg.to) is some(index) {
+  while @beaten.find_where(beaten => change.could_alter(beaten.leg)) is some(index) {
     var beaten = @beaten.swap_remove(index)
     @add_wave(beaten.wave.split_before(id, beaten.leg))
     @add_wave(take beaten.wave)
