@@ -78,48 +78,66 @@ pub fn Search.step(edit self, edit garage: Garage, layout: Layout, signs: Signs)
     :space(place) if garage.park(place, @rider.bike) => :ends(:parked(place))
     :space(place) => @walk_aisle(garage, layout, place, garage.space(place).depth_cm)
     :out_of_full_aisle if garage.now - @rider.arrives >= @rider.patience => :ends(:gave_up)
-    :out_of_full_aisle | :corridor => @walk_corridor(garage, layout, signs)
+    :out_of_full_aisle | :corridor => @act_in_corridor(garage, layout, signs)
+  }
+}
+
+fn Search.act_in_corridor(edit self, garage: Garage, layout: Layout, signs: Signs) -> Step {
+  @destination = :corridor
+  @read_signs(signs)
+  aisle = @next_aisle(layout) else return :ends(:gave_up)
+  if layout.aisles[aisle].at_meters == @at_meters {
+    @walk_aisle(garage, layout, Place { aisle, space: 0 }, 0)
+  } else {
+    :walks(@walk_corridor(aisle, garage.now, layout, signs))
   }
 }
 
 // An aisle that's been ruled out stays so, or changing signs could send a rider to and fro forever.
-fn Search.walk_corridor(edit self, garage: Garage, layout: Layout, signs: Signs) -> Step {
-  @destination = :corridor
+fn Search.read_signs(edit self, signs: Signs) {
+  if @rider.follows_signs {
+    @hopeful_aisles.remove_all(signs.full_aisles(@at_meters, @rider.bike))
+  }
+}
 
-  // Nobody can change what the signs say before their next refresh, so until then the rider goes
-  // from one to the next in a single walk.
-  var now = garage.now
-  while signs.last_refresh(now) <= garage.now {
-    // So what they read is from the last refresh before they get there.
-    prove signs.last_refresh(now) == signs.last_refresh(garage.now)
+// Sets off for an aisle, and returns how long it is until the rider needs another turn.
+//
+// A turn at each sign would be slow. Nobody can change what the signs say before their next
+// refresh, so until then the rider reads them ahead of the garage's clock. Entering an aisle and
+// giving up both depend on the racks as they are by then, so either one ends the walk and waits for
+// that turn.
+fn Search.walk_corridor(
+  edit self,
+  toward: Int,
+  start: Moment,
+  layout: Layout,
+  signs: Signs,
+) -> Duration {
+  var aisle = toward, now = start
+  while layout.aisles[aisle].at_meters != @at_meters {
+    now += @walk_to_next_stop(layout.aisles[aisle].at_meters, now, signs)
+    if signs.last_refresh(now) > start { break }
 
-    if @rider.follows_signs {
-      @hopeful_aisles.remove_all(signs.full_aisles(@at_meters, @rider.bike))
-    }
+    // What the rider reads is from the last refresh before they get here.
+    prove signs.last_refresh(now) == signs.last_refresh(start)
 
-    aisle = @next_aisle(layout) else {
-      if now > garage.now { break }
-      return :ends(:gave_up)
-    }
-
-    opening = layout.aisles[aisle].at_meters
-    if opening == @at_meters {
-      if now > garage.now { break }
-      return @walk_aisle(garage, layout, Place { aisle, space: 0 }, 0)
-    }
-
-    // An aisle stays the best one as the rider nears it, so only a sign can change their mind.
-    stop = if @rider.follows_signs {
-      signs.next_stop(@at_meters, opening, now, @hopeful_aisles, @rider.bike)
-    } else {
-      opening
-    }
-
-    now += corridor_time(@at_meters, stop)
-    @at_meters = stop
+    @read_signs(signs)
+    aisle = @next_aisle(layout) else break
   }
 
-  :walks(now - garage.now)
+  now - start
+}
+
+// An aisle stays the best one as the rider nears it, so only a sign can stop them short of it.
+fn Search.walk_to_next_stop(edit self, opening: Int, now: Moment, signs: Signs) -> Duration {
+  from = @at_meters
+  @at_meters = if @rider.follows_signs {
+    signs.next_stop(from, opening, now, @hopeful_aisles, @rider.bike)
+  } else {
+    opening
+  }
+
+  corridor_time(from, @at_meters)
 }
 
 // The rider's usual aisle comes first. After that, it's the one that's the least out of the way to

@@ -1,4 +1,5 @@
-// Signs in the corridor, which show how many spaces were free at their last refresh.
+// Signs in the corridor, which show whether an aisle had any space of each kind free at their
+// last refresh.
 import bitset { BitSet }
 import ./bikes { Bike, Rack }
 import ./garage { Aisle, Garage, aisles_at }
