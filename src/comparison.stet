@@ -18,7 +18,7 @@ fn Score.new(study: Study, plan: Plan, series: Series) -> Score {
   claim before Series.play(_, _, played) { played == plan }
   claim result.plan == plan
 
-  trials = series.play(study, plan)
+  trials = series.play(study, plan).trials
   runs = trials.map(trial => Tally.total(trial.months))
   Score {
     plan,

@@ -7,7 +7,7 @@ import ./layout { AisleLayout }
 pub data Tag { attached: Moment, notice: Duration }
 pub data Parked { bike: Bike, since: Moment, tag: Tag? = none }
 pub data Space { rack: Rack, depth_cm: Int, parked: Parked? = none }
-pub data Place { aisle: Int, space: Int }
+pub data Place { aisle: Int, space: Int }  // Aisles are numbered as on the `Floor`.
 
 pub fn Space.has_overdue_bike(self, now: Moment) -> Bool {
   @parked?.tag is some(tag) and now - tag.attached >= tag.notice

@@ -1,4 +1,5 @@
-// The garage's floor plan. One corridor runs in from the entrance, and dead-end aisles open off it.
+// The garage as the file gives it. One corridor runs in from the entrance, and dead-end aisles open
+// off it.
 import ./bikes { RackCounts }
 
 // A whole number from the manager. The limit keeps sums of days and walks within the clock's range.
@@ -37,43 +38,12 @@ pub fn AisleLayout.spaces(self) -> Int { @lower + @upper + @wide }
 
 pub type Aisles = List<AisleLayout> where it.size > 0, "needs at least one aisle"
 
+// Its aisles are in the file's order, and have no numbers. A run is played on a `Floor`.
 pub data Layout {
   aisles: Aisles,
   stairs_at_meters: Amount = 0,   // where the way to the platform leaves the corridor
   platform_seconds: Amount = 60,  // from there to the train's door
   street_seconds: Amount = 300,   // to leave a bike outside, and get back to the entrance
-}
-
-// The aisles go from the entrance inward, and those that are equally far in go by name.
-pub spec fn Layout.is_in_order(self) -> Bool {
-  every later, far in @aisles {
-    every near in @aisles[..later] {
-      near.at_meters < far.at_meters or (near.at_meters == far.at_meters and near.name <= far.name)
-    }
-  }
-}
-
-// Only the order of their aisles may differ.
-pub spec fn Layout.is_same_garage(self, other: Layout) -> Bool {
-  is_permutation(@aisles, other.aisles) and self == Layout { ..other, aisles: @aisles }
-}
-
-// The same garage, with its aisles in the order that settles ties. Text is compared by its UTF-8,
-// which is in the order of its code points.
-pub fn Layout.in_order(self) -> Layout {
-  claim result.is_in_order() and result.is_same_garage(self)
-
-  Layout { ..self, aisles: @aisles.sorted_by(aisle => (aisle.at_meters, aisle.name[..])) }
-}
-
-pub fn Layout.find_aisle(self, name: Str) -> Int? {
-  @aisles.find_where(aisle => aisle.name == name)
-}
-
-// The number of the first aisle that's at least this far in, or else the number of aisles. They
-// have to be in order, as they are in every run.
-pub fn Layout.first_aisle_from(self, meters: Int) -> Int {
-  @aisles.partition_point(aisle => aisle.at_meters < meters)
 }
 
 pub fn Layout.backlog(self) -> Int { @aisles.sum(aisle => aisle.abandoned.bikes()) }
@@ -88,8 +58,4 @@ pub fn walk_time(cm: Int) -> Duration { 8ms * cm }
 
 pub fn corridor_time(from_meters: Int, to_meters: Int) -> Duration {
   walk_time((to_meters - from_meters).abs() * 100)
-}
-
-pub fn Layout.time_to_train(self, from_meters: Int) -> Duration {
-  corridor_time(from_meters, @stairs_at_meters) + 1s * @platform_seconds
 }

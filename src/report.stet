@@ -5,11 +5,11 @@ import ./bikes { Rack }
 import ./calendar { days_per_month }
 import ./clearing { Rounds }
 import ./comparison { Score }
-import ./layout { AisleLayout, Amount }
+import ./layout { AisleLayout, Amount, Layout }
 import ./simulation { AisleUse, Leftovers }
 import ./study { Plan, Study }
 import ./tally { Tally }
-import ./trial { Series, Trial }
+import ./trial { Outcome, Series, Trial }
 
 // A value, with the two lines of its column's heading.
 data Cell { above: Text, below: Text, value: Text, align: unicode.Align }
@@ -184,25 +184,17 @@ fn verdict(best: Score, next: Score, series: Series) -> Text {
 }
 
 // One plan's months, and how its aisles end up.
-pub fn close_up(study: Study, series: Series, plan: Plan, trials: [Trial]) -> Text {
-  proved require every trial in trials { trial.plan == plan }
+pub fn close_up(study: Study, series: Series, plan: Plan, outcome: Outcome) -> Text {
+  proved require every trial in outcome.trials { trial.plan == plan }
 
   extras = Extras(study)
-
-  // The picture keeps to the file's order, which may not be the one that the aisles were played in.
-  var numbers = Map<Text, Int>()
-  for number, aisle in study.garage.in_order().aisles { numbers[aisle.name] = number }
-  aisle_rows = study.garage.aisles.map(aisle => {
-    number = numbers[aisle.name]
-    aisle_cells(aisle, trials.map(trial => trial.censuses[series.months - 1].aisles[number]))
-  })
-
+  trials = outcome.trials
   sections: List<Text> = [
     introduction(study, series, trials[0].months[0].riders),
     "The months under {describe(plan)}.\nThe racks are counted at noon on each month's last Friday.\n",
     format_rows(List.filled_by(series.months, month => month_cells(month, trials, extras))),
     "The aisles at the last count: x is abandoned, # is in use and . is free.\n",
-    format_rows(aisle_rows),
+    format_rows(aisle_rows(study.garage, outcome, series.months - 1)),
   ]
 
   removals = trials.sum(trial => trial.months.sum(month => month.removals))
@@ -232,6 +224,16 @@ fn month_cells(month: Int, trials: [Trial], extras: Extras) -> List<Cell> {
   }
 
   cells
+}
+
+// The picture keeps to the file's order, so it finds each aisle on the floor by its name.
+fn aisle_rows(layout: Layout, outcome: Outcome, month: Int) -> List<List<Cell>> {
+  var numbers = Map<Text, Int>()
+  for number, aisle in outcome.floor.aisles { numbers[aisle.name] = number }
+  layout.aisles.map(aisle => {
+    number = numbers[aisle.name]
+    aisle_cells(aisle, outcome.trials.map(trial => trial.censuses[month].aisles[number]))
+  })
 }
 
 fn aisle_cells(aisle: AisleLayout, runs: [AisleUse]) -> List<Cell> {

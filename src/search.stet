@@ -1,8 +1,9 @@
 // One rider's hunt for a space. It goes a walk at a time, so that others can take the space that
 // this rider is heading for.
 import bitset { BitSet }
+import ./floor { Floor }
 import ./garage { Garage, Place }
-import ./layout { Layout, corridor_time, walk_time }
+import ./layout { corridor_time, walk_time }
 import ./riders { Rider }
 import ./signs { Signs }
 import ./bikes { BikeId, Rack, is_in_backlog }
@@ -21,27 +22,27 @@ pub type Ending = parked(Place) | gave_up
 pub type Step = walks(Duration) | ends(Ending)
 
 // Riders know which kinds of rack each aisle has, but not what's free.
-pub fn Search.new(rider: Rider, layout: Layout) -> Search {
+pub fn Search.new(rider: Rider, floor: Floor) -> Search {
   // A usual aisle has a space of a kind that the rider can use.
   claim if result.usual_aisle is some(usual) {
-    layout.aisles.get(usual) is some(aisle)
+    floor.aisles.get(usual) is some(aisle)
       and any rack in Rack.all { rider.bike.can_use(rack) and aisle.racks().count(rack) > 0 }
   }
 
   var hopeful_aisles = BitSet()
-  for index, aisle in layout.aisles {
+  for index, aisle in floor.aisles {
     if aisle.racks().has_space_for(rider.bike) { hopeful_aisles.add(index) }
   }
 
-  Search { rider, hopeful_aisles, usual_aisle: usual_aisle(rider, layout) }
+  Search { rider, hopeful_aisles, usual_aisle: usual_aisle(rider, floor) }
 }
 
 // A habit picks one of the spaces that the rider can use, free or not, and so that space's aisle.
-fn usual_aisle(rider: Rider, layout: Layout) -> Int? {
+fn usual_aisle(rider: Rider, floor: Floor) -> Int? {
   habit = try rider.habit
-  spaces = layout.aisles.sum(aisle => aisle.racks().spaces_for(rider.bike))
+  spaces = floor.aisles.sum(aisle => aisle.racks().spaces_for(rider.bike))
   var ahead = spaces.mul_div(habit, 1 << 32, :floor) else panic("a habit is a share of less than 1")
-  for index, aisle in layout.aisles {
+  for index, aisle in floor.aisles {
     invariant ahead >= 0
 
     ahead -= aisle.racks().spaces_for(rider.bike)
@@ -59,7 +60,7 @@ pub fn Search.space_ahead(self) -> Place? {
 pub fn Search.head_for(edit self, place: Place) { @destination = :space(place) }
 
 // Call this when the rider enters the garage, and again at the end of each walk.
-pub fn Search.step(edit self, edit garage: Garage, layout: Layout, signs: Signs) -> Step {
+pub fn Search.step(edit self, edit garage: Garage, floor: Floor, signs: Signs) -> Step {
   proved require signs.show_last_refresh(garage)
   proved require not garage.holds(@rider.bike.id) and not is_in_backlog(@rider.bike.id)
 
@@ -76,20 +77,20 @@ pub fn Search.step(edit self, edit garage: Garage, layout: Layout, signs: Signs)
 
   match @destination {
     :space(place) if garage.park(place, @rider.bike) => :ends(:parked(place))
-    :space(place) => @walk_aisle(garage, layout, place, garage.space(place).depth_cm)
+    :space(place) => @walk_aisle(garage, floor, place, garage.space(place).depth_cm)
     :out_of_full_aisle if garage.now - @rider.arrives >= @rider.patience => :ends(:gave_up)
-    :out_of_full_aisle | :corridor => @act_in_corridor(garage, layout, signs)
+    :out_of_full_aisle | :corridor => @act_in_corridor(garage, floor, signs)
   }
 }
 
-fn Search.act_in_corridor(edit self, garage: Garage, layout: Layout, signs: Signs) -> Step {
+fn Search.act_in_corridor(edit self, garage: Garage, floor: Floor, signs: Signs) -> Step {
   @destination = :corridor
   @read_signs(signs)
-  aisle = @next_aisle(layout) else return :ends(:gave_up)
-  if layout.aisles[aisle].at_meters == @at_meters {
-    @walk_aisle(garage, layout, Place { aisle, space: 0 }, 0)
+  aisle = @next_aisle(floor) else return :ends(:gave_up)
+  if floor.aisles[aisle].at_meters == @at_meters {
+    @walk_aisle(garage, floor, Place { aisle, space: 0 }, 0)
   } else {
-    :walks(@walk_corridor(aisle, garage.now, layout, signs))
+    :walks(@walk_corridor(aisle, garage.now, floor, signs))
   }
 }
 
@@ -110,19 +111,19 @@ fn Search.walk_corridor(
   edit self,
   toward: Int,
   start: Moment,
-  layout: Layout,
+  floor: Floor,
   signs: Signs,
 ) -> Duration {
   var aisle = toward, now = start
-  while layout.aisles[aisle].at_meters != @at_meters {
-    now += @walk_to_next_stop(layout.aisles[aisle].at_meters, now, signs)
+  while floor.aisles[aisle].at_meters != @at_meters {
+    now += @walk_to_next_stop(floor.aisles[aisle].at_meters, now, signs)
     if signs.last_refresh(now) > start { break }
 
     // What the rider reads is from the last refresh before they get here.
     prove signs.last_refresh(now) == signs.last_refresh(start)
 
     @read_signs(signs)
-    aisle = @next_aisle(layout) else break
+    aisle = @next_aisle(floor) else break
   }
 
   now - start
@@ -142,26 +143,26 @@ fn Search.walk_to_next_stop(edit self, opening: Int, now: Moment, signs: Signs) 
 
 // The rider's usual aisle comes first. After that, it's the one that's the least out of the way to
 // the stairs, and of those the nearest.
-fn Search.next_aisle(self, layout: Layout) -> Int? {
+fn Search.next_aisle(self, floor: Floor) -> Int? {
   if @usual_aisle is some(usual) and @hopeful_aisles.has(usual) { return usual }
 
   // An aisle is never less out of the way than a nearer one on the same side of the rider.
-  here = layout.first_aisle_from(@at_meters)
+  here = floor.first_aisle_from(@at_meters)
   ahead = @hopeful_aisles.first_from(here)
-  behind = @nearest_behind(here, layout) else return ahead
+  behind = @nearest_behind(here, floor) else return ahead
   [behind, ahead else return behind].min_by(aisle => {
-    opening = layout.aisles[aisle].at_meters
+    opening = floor.aisles[aisle].at_meters
     distance = (opening - @at_meters).abs()
-    (distance + (opening - layout.stairs_at_meters).abs(), distance)
+    (distance + (opening - floor.stairs_at_meters).abs(), distance)
   })
 }
 
 // The hopeful aisle short of this one that's furthest in. Of several, it's the first.
-fn Search.nearest_behind(self, end: Int, layout: Layout) -> Int? {
+fn Search.nearest_behind(self, end: Int, floor: Floor) -> Int? {
   lowest = try @hopeful_aisles.first_from(0)
   for aisle in reverse lowest..end {
     if @hopeful_aisles.has(aisle) {
-      return @hopeful_aisles.first_from(layout.first_aisle_from(layout.aisles[aisle].at_meters))
+      return @hopeful_aisles.first_from(floor.first_aisle_from(floor.aisles[aisle].at_meters))
     }
   }
 
@@ -169,13 +170,7 @@ fn Search.nearest_behind(self, end: Int, layout: Layout) -> Int? {
 }
 
 // Walks on to the next suitable space, or else to the dead end and back to the corridor.
-fn Search.walk_aisle(
-  edit self,
-  garage: Garage,
-  layout: Layout,
-  from: Place,
-  depth_cm: Int,
-) -> Step {
+fn Search.walk_aisle(edit self, garage: Garage, floor: Floor, from: Place, depth_cm: Int) -> Step {
   if garage.aisles[from.aisle].next_space_for(@rider.bike, from.space) is some(space) {
     place = Place { ..from, space }
     @destination = :space(place)
@@ -184,16 +179,16 @@ fn Search.walk_aisle(
 
   @hopeful_aisles.remove(from.aisle)
   @destination = :out_of_full_aisle
-  :walks(walk_time(2 * 100 * layout.aisles[from.aisle].length_meters - depth_cm))
+  :walks(walk_time(2 * 100 * floor.aisles[from.aisle].length_meters - depth_cm))
 }
 
 // How long it takes from the end of the search to the train's door.
-pub fn Search.time_to_train(self, ending: Ending, garage: Garage, layout: Layout) -> Duration {
+pub fn Search.time_to_train(self, ending: Ending, garage: Garage, floor: Floor) -> Duration {
   match ending {
     :parked(place) => {
       space = garage.space(place)
-      space.rack.parking_time + walk_time(space.depth_cm) + layout.time_to_train(@at_meters)
+      space.rack.parking_time + walk_time(space.depth_cm) + floor.time_to_train(@at_meters)
     }
-    :gave_up => corridor_time(@at_meters, 0) + 1s * layout.street_seconds + layout.time_to_train(0)
+    :gave_up => corridor_time(@at_meters, 0) + 1s * floor.street_seconds + floor.time_to_train(0)
   }
 }

@@ -1,7 +1,7 @@
 import ./bikes { Bike, BikeId }
 import ./calendar { start_of_day }
 import ./helpers { habit_of_c, rider, three_aisles, train }
-import ./layout { AisleLayout }
+import ./layout { AisleLayout, Layout }
 import ./riders { Crowd, Mix }
 import ./signs { no_signs }
 
@@ -18,13 +18,14 @@ fn garage_with(taken: [Place]) -> Garage {
 
 // Returns how a lone rider's search ends, how long it takes, and the time from there to the train.
 fn hunt(who: Rider, taken: [Place], layout: Layout = three_aisles) -> (Ending, Duration, Duration) {
-  var garage = garage_with(taken), search = Search(who, layout)
-  signs = Signs(no_signs, layout, garage)
+  floor = Floor(layout)
+  var garage = garage_with(taken), search = Search(who, floor)
+  signs = Signs(no_signs, floor, garage)
   loop {
-    match search.step(edit garage, layout, signs) {
+    match search.step(edit garage, floor, signs) {
       :walks(time) => garage.advance_to(garage.now + time)
       :ends(ending) => {
-        return (ending, garage.now - who.arrives, search.time_to_train(ending, garage, layout))
+        return (ending, garage.now - who.arrives, search.time_to_train(ending, garage, floor))
       }
     }
   }
@@ -93,13 +94,13 @@ test "an aisle is as likely to be a rider's usual one as its share of the spaces
     (true, true, aisles.map(aisle => Int(aisle.wide))),
   )
 
-  layout = Layout { aisles }
+  floor = Floor(Layout { aisles })
   mix = Mix { commuters_per_weekday: 1000, usual_aisle_percent: 100.0 }
   var crowd = Crowd(mix, [train("08:00")], seed, 0)
   picks = crowd.draw_day(0).filter_map(drawn => {
     Search(
       Rider { ..drawn, bike: Bike { ..drawn.bike, is_cargo, rider_can_lift } },
-      layout,
+      floor,
     ).usual_aisle
   })
 

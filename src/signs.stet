@@ -2,8 +2,9 @@
 // last refresh.
 import bitset { BitSet }
 import ./bikes { Bike, Rack }
+import ./floor { Floor }
 import ./garage { Aisle, Garage, aisles_at }
-import ./layout { Amount, Layout, PositiveAmount, corridor_time }
+import ./layout { Amount, PositiveAmount, corridor_time }
 
 // `shows` names the aisles on the sign. Without it, they all are.
 pub data Sign { at_meters: Amount, shows: List<Text>? = none }
@@ -56,10 +57,10 @@ spec fn Signage.lists(self, at_meters: Int, name: Text) -> Bool {
   any sign in @positions { sign.at_meters == at_meters and sign.lists(name) }
 }
 
-pub fn Signs.new(signage: Signage, layout: Layout, garage: Garage) -> Signs {
+pub fn Signs.new(signage: Signage, floor: Floor, garage: Garage) -> Signs {
   claim result.signage == signage
 
-  aisle_names = layout.aisles.map(aisle => aisle.name)
+  aisle_names = floor.aisles.map(aisle => aisle.name)
   var spots = signage.positions.map(sign => sign.at_meters).sorted()
   spots.dedup()
   posts = spots.map(at_meters => Post(at_meters, signage, aisle_names))

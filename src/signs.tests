@@ -9,7 +9,7 @@ test "a sign shows the racks as they were at its last refresh" (gaps: List<u8>) 
   place = Place { aisle: 0, space: 0 }
   signage = Signage { positions: [Sign { at_meters: 0 }], refresh_seconds }
   var garage = Garage(three_aisles.aisles, start_of_day(0))
-  var signs = Signs(signage, three_aisles, garage), second = 0, changes = List<Int>()
+  var signs = Signs(signage, Floor(three_aisles), garage), second = 0, changes = List<Int>()
   for gap in gaps {
     second += gap
     signs.refresh_until(start_of_day(0) + 1s * second, garage)
@@ -25,7 +25,7 @@ test "a sign shows the racks as they were at its last refresh" (gaps: List<u8>) 
 test "refreshes keep time on the evening before day 0, when a midnight train's riders come" {
   bike = rider(1).bike
   var garage = Garage(three_aisles.aisles, start_of_day(0) - 150s)
-  var signs = Signs(Signage { positions: [Sign { at_meters: 0 }] }, three_aisles, garage)
+  var signs = Signs(Signage { positions: [Sign { at_meters: 0 }] }, Floor(three_aisles), garage)
   expect garage.park(Place { aisle: 0, space: 0 }, bike)
   for (early, is_full) in [(121s, false), (120s, true)] {
     signs.refresh_until(start_of_day(0) - early, garage)
@@ -39,7 +39,7 @@ test "a walk in either direction stops at the first sign on the way that may hav
   positions = [20, 5, 15].map(at_meters => Sign { at_meters })
   var garage = Garage(three_aisles.aisles, start_of_day(0))
   expect garage.park(Place { aisle: 0, space: 0 }, bike)
-  signs = Signs(Signage { positions }, three_aisles, garage)
+  signs = Signs(Signage { positions }, Floor(three_aisles), garage)
   expect [(0, 30), (5, 30), (30, 0), (20, 30), (6, 14)].map(
     ((from, to)) => signs.next_stop(from, to, garage.now, BitSet.of([0, 1]), bike)
   ) == [5, 15, 20, 30, 14]

@@ -3,8 +3,8 @@ import ./agenda { Agenda }
 import ./bikes { BikeId, RackCounts, is_in_backlog }
 import ./calendar { month_of }
 import ./clearing { Rounds }
+import ./floor { Floor }
 import ./garage { Garage }
-import ./layout { Layout }
 import ./riders { Rider }
 import ./search { Ending, Search }
 import ./signs { Signage, Signs }
@@ -15,7 +15,7 @@ pub type Simulation {
   pub readonly months: List<Tally>,
   pub readonly riders: ProofOnly<List<Rider>> = proof_only([]),  // all who have been added
   pub readonly backlog_left: Int,
-  layout: Layout,
+  floor: Floor,
   signs: Signs,
   abandoned: Set<BikeId> = Set(),  // those that riders left, and that are still in the garage
   agenda: Agenda = Agenda(),
@@ -70,17 +70,17 @@ spec fn is_owner_back(riders: [Rider], id: BikeId, now: Moment) -> Bool {
   }
 }
 
-pub fn Simulation.new(layout: Layout, signage: Signage, start: Moment, months: Size) -> Simulation {
+pub fn Simulation.new(floor: Floor, signage: Signage, start: Moment, months: Size) -> Simulation {
   claim before Signs.new(used, _, _) { used == signage }
-  claim before Garage.new(aisles, _) { aisles == layout.aisles }
+  claim before Garage.new(aisles, _) { aisles == floor.aisles }
 
-  garage = Garage(layout.aisles, start)
-  signs = Signs(signage, layout, garage)
+  garage = Garage(floor.aisles, start)
+  signs = Signs(signage, floor, garage)
   Simulation {
     garage,
     months: List.filled(months, Tally()),
     backlog_left: garage.backlog,
-    layout,
+    floor,
     signs,
   }
 }
@@ -92,7 +92,7 @@ pub fn Simulation.add_rider(edit self, rider: Rider) {
   claim @riders == old @riders + [rider]
 
   @riders = proof_only(@riders + [rider])
-  @agenda.add(rider.arrives, :step(Box.of(Search(rider, @layout))))
+  @agenda.add(rider.arrives, :step(Box.of(Search(rider, @floor))))
 }
 
 pub fn Simulation.run_until(edit self, end: Moment) {
@@ -138,11 +138,11 @@ fn Simulation.step(edit self, take search: Box<Search>) {
   // The search was taken from the queue. It goes back there, or into a tally.
   claim @riders_lost() == (old self).riders_lost() - 1
 
-  match search.step(edit @garage, @layout, @signs) {
+  match search.step(edit @garage, @floor, @signs) {
     :walks(time) => @agenda.add(@garage.now + time, :step(search))
     :ends(ending) => {
       rider = search.rider
-      on_platform = @garage.now + search.time_to_train(ending, @garage, @layout)
+      on_platform = @garage.now + search.time_to_train(ending, @garage, @floor)
       @months[month_of(rider.train_leaves)].record(visit_of(rider, ending, on_platform, @garage))
       if ending is :parked(_) { @leave_bike(rider, on_platform) }
     }
@@ -199,7 +199,7 @@ pub fn Simulation.send_staff(edit self, rounds: Rounds, day: Int) {
   claim before clearing.move_tagged_bikes(garage, aisle) {
     clearing.remove_overdue_bikes returned _
       and garage.now == (old @garage).now
-      and rounds.move_to == (old @layout).aisles.get(aisle)?.name
+      and rounds.move_to == (old @floor).aisles.get(aisle)?.name
   }
 
   month = month_of(@garage.now)
@@ -219,14 +219,14 @@ pub fn Simulation.send_staff(edit self, rounds: Rounds, day: Int) {
   }
 
   if rounds.is_due(day) and rounds.move_to is some(name) {
-    aisle = @layout.find_aisle(name) else panic("the study was checked for unknown aisles")
+    aisle = @floor.find_aisle(name) else panic("the study was checked for unknown aisles")
     moves = clearing.move_tagged_bikes(edit @garage, aisle)
     @months[month].record_moves(moves)
   }
 }
 
 pub data AisleUse { in_use: Int, abandoned: Int, free: RackCounts }
-pub data Census { aisles: List<AisleUse> }  // in the order of the layout that was played
+pub data Census { aisles: List<AisleUse> }  // by their numbers on the floor
 
 pub fn Simulation.census(self) -> Census {
   // The bikes that are counted are the backlog and those that were parked, less those that

@@ -2,14 +2,14 @@ import random
 import ./bikes { Bike }
 import ./calendar { start_of_day }
 import ./helpers { habit_of_b, habit_of_c, rider, three_aisles }
-import ./layout { AisleLayout }
+import ./layout { AisleLayout, Layout }
 import ./model
 import ./signs { Sign, no_signs }
 
 const start = start_of_day(0)
 
 fn tally_after(riders: [Rider], signage: Signage = no_signs) -> Tally {
-  var simulation = Simulation(three_aisles, signage, start, 1)
+  var simulation = Simulation(Floor(three_aisles), signage, start, 1)
   for who in riders { simulation.add_rider(who) }
   simulation.finish()
   simulation.months[0]
@@ -40,7 +40,7 @@ test "a rider in an aisle doesn't notice a space there that's freed ahead of the
 }
 
 test "nobody collects their bike before they've reached the platform" {
-  var simulation = Simulation(three_aisles, no_signs, start, 1)
+  var simulation = Simulation(Floor(three_aisles), no_signs, start, 1)
   simulation.add_rider(Rider { ..rider(1), returns: start })
   simulation.run_until(start + 112s - 1ms)
   expect (simulation.garage.arrivals, simulation.garage.departures) == (1, 0)
@@ -58,7 +58,7 @@ test "giving up is needless only if a suitable space is free" {
 }
 
 test "a census tells abandoned bikes from those in use" {
-  var simulation = Simulation(three_aisles, no_signs, start, 1)
+  var simulation = Simulation(Floor(three_aisles), no_signs, start, 1)
   simulation.add_rider(rider(1))
   simulation.add_rider(Rider { ..rider(2), returns: start + 8h })
   simulation.run_until(start + 1h)
@@ -110,7 +110,7 @@ test "a sign shows the space that a moved bike has left only from its next refre
   signage = Signage { positions: [Sign { at_meters: 0 }], refresh_seconds: 60 }
   noon = start + 12h
   for (later, seconds) in [(59s, 24), (60s, 16)] {
-    var simulation = Simulation(three_aisles, signage, start, 1)
+    var simulation = Simulation(Floor(three_aisles), signage, start, 1)
     simulation.add_rider(rider(1))
     simulation.add_rider(rider(2, noon + later))
     simulation.run_until(noon)
@@ -122,7 +122,7 @@ test "a sign shows the space that a moved bike has left only from its next refre
 
 test "a rider whose space is taken by a moved bike just before they reach it looks elsewhere" {
   // The second rider enters aisle C after 24 seconds, and would reach its space after 32.
-  var simulation = Simulation(three_aisles, no_signs, start, 1)
+  var simulation = Simulation(Floor(three_aisles), no_signs, start, 1)
   simulation.add_rider(rider(1))
   simulation.add_rider(Rider { ..rider(2, start + 12h - 30s), habit: habit_of_c })
   simulation.run_until(start + 12h)
@@ -140,7 +140,7 @@ test "the tally agrees with the garage's own books" (
   notice_days: Days,
 ) {
   move_to: Text? = each(none, "A", "C")
-  var simulation = Simulation(three_aisles, no_signs, start, 1)
+  var simulation = Simulation(Floor(three_aisles), no_signs, start, 1)
   for id, (day, second, days_away) in visits {
     arrives = start_of_day(day) + 8h + 1s * Int(second)
     returns = days_away.map(days => start_of_day(day + days) + 18h)
@@ -191,7 +191,7 @@ test "riders who come in waves end up as in the plain model" (uppers: [Few; 2], 
       }
     })
 
-    var simulation = Simulation(layout, no_signs, start, 1)
+    var simulation = Simulation(Floor(layout), no_signs, start, 1)
     for who in riders { simulation.add_rider(who) }
     simulation.finish()
     diary = model.play_riders(layout, riders)

@@ -1,6 +1,7 @@
 // One run of one plan, from any backlog to the end of its last month.
 import parallel
 import ./calendar { days_per_month, start_of_day }
+import ./floor { Floor }
 import ./layout { PositiveAmount }
 import ./riders { Crowd, Rider }
 import ./simulation { Census, Leftovers, Simulation }
@@ -30,15 +31,28 @@ spec fn riders_of(study: Study, months: Months, seed: Int, run: Int) -> [Rider] 
   Crowd(study.riders, study.trains, seed, run).riders_within(months * days_per_month)
 }
 
-pub fn Series.play(self, study: Study, plan: Plan) -> List<Trial> {
-  claim result.size == @runs
-  claim every trial in result { trial.plan == plan }
-  claim every run, trial in result { trial.riders == riders_of(study, @months, @seed, run) }
+// One plan's runs, and the floor that they were played on.
+pub data Outcome { floor: Floor, trials: List<Trial> }
 
-  parallel.filled_by(@runs, run => Trial.play(study, plan, @months, @seed, run))
+pub fn Series.play(self, study: Study, plan: Plan) -> Outcome {
+  claim result.trials.size == @runs
+  claim every trial in result.trials { trial.plan == plan }
+  claim every run, trial in result.trials { trial.riders == riders_of(study, @months, @seed, run) }
+
+  floor = Floor(study.garage)
+  trials = parallel.filled_by(@runs, run => Trial.play(study, floor, plan, @months, @seed, run))
+  Outcome { floor, trials }
 }
 
-fn Trial.play(study: Study, plan: Plan, months: Months, seed: Int, run: Int) -> Trial {
+fn Trial.play(
+  study: Study,
+  floor: Floor,
+  plan: Plan,
+  months: Months,
+  seed: Int,
+  run: Int,
+) -> Trial {
+  proved require floor.is_same_garage(study.garage)
   claim result.riders == riders_of(study, months, seed, run)
   claim result.months.sum(month => month.riders) == result.riders.size
 
@@ -48,10 +62,7 @@ fn Trial.play(study: Study, plan: Plan, months: Months, seed: Int, run: Int) -> 
   claim before Simulation.new(_, signage, _, _) { signage == plan.signage }
 
   // Every run of every plan begins with the study's own garage, and so with its backlog.
-  claim before Simulation.new(layout, _, _, _) { layout.is_same_garage(study.garage) }
-
-  // Staff and riders settle ties by the aisles' numbers, which mustn't come from the file's order.
-  claim before Simulation.new(layout, _, _, _) { layout.is_in_order() }
+  claim before Simulation.new(played, _, _, _) { played.is_same_garage(study.garage) }
 
   // The staff come at noon on each day of the run, and are told which day it is.
   claim Simulation.send_staff.calls.size == if plan.rounds is none { 0 } else { 28 * months }
@@ -70,7 +81,7 @@ fn Trial.play(study: Study, plan: Plan, months: Months, seed: Int, run: Int) -> 
   var censuses = List<Census>()
   var leftovers = List<Leftovers>()
   var days_to_clear: Int? = none
-  var simulation = Simulation(study.garage.in_order(), plan.signage, start_of_day(0) - lead, months)
+  var simulation = Simulation(floor, plan.signage, start_of_day(0) - lead, months)
   for day in 0..days {
     invariant day <= days_drawn <= days
     invariant crowd.last_id >= 0

@@ -10,9 +10,13 @@ fn plan_with(rounds: Rounds?, signage: Signage = no_signs) -> Plan {
   Plan { signs_name: "signs", signage, rounds_name: "rounds", rounds }
 }
 
+fn play(study: Study, plan: Plan, months: Months, seed: Int, run: Int) -> Trial {
+  Trial.play(study, Floor(study.garage), plan, months, seed, run)
+}
+
 fn one_month(riders: Mix, rounds: Rounds?, leaves: Str = "08:00") -> Tally {
   study = Study { garage: three_aisles, trains: [train(leaves)], riders }
-  Trial.play(study, plan_with(rounds), 1, 1, 0).months[0]
+  play(study, plan_with(rounds), 1, 1, 0).months[0]
 }
 
 const deserters = Mix {
@@ -70,7 +74,7 @@ test "a street that takes longer than anyone has makes all who give up miss thei
   aisle = AisleLayout { name: "A", at_meters: 0, length_meters: 0 }
   garage = Layout { aisles: [aisle], platform_seconds: 0, street_seconds }
   study = Study { garage, trains: [train("08:00")], riders: Mix { ..deserters, early_seconds } }
-  tally = Trial.play(study, plan_with(none), 1, seed, 0).months[0]
+  tally = play(study, plan_with(none), 1, seed, 0).months[0]
   expect (tally.gave_up, tally.missed_trains) == (20, 20)
 }
 
@@ -109,17 +113,17 @@ test "in any garage and under any plan, each rider's search ends and is counted 
     move_to: drawn.move_to.map(name => aisles[name.size % 3].name),
   })
 
-  trial = Trial.play(study, plan_with(checked, signage), 2, seed, 0)
+  trial = play(study, plan_with(checked, signage), 2, seed, 0)
   expect trial.months.map(month => month.riders) == [132, 132]
 }
 
 test "each run of a series has riders of its own" {
   riders = Mix { commuters_per_weekday: 4 }
   study = Study { garage: three_aisles, trains: [train("08:00")], riders }
-  trials = Series { months: 1, runs: 3, seed: 5 }.play(study, plan_with(none))
+  trials = Series { months: 1, runs: 3, seed: 5 }.play(study, plan_with(none)).trials
   expect trials.size == 3
   for run, trial in trials {
-    expect trial.months == Trial.play(study, plan_with(none), 1, 5, run).months
+    expect trial.months == play(study, plan_with(none), 1, 5, run).months
     expect trials.count(other => other.months == trial.months) == 1
   }
 }
@@ -137,7 +141,7 @@ test "the racks are counted at noon on each month's last Friday, before the staf
   ]
   for (leaves, rounds, bikes) in cases {
     study = Study { garage: Layout { aisles: [aisle] }, trains: [train(leaves)], riders }
-    trial = Trial.play(study, plan_with(rounds), 2, 1, 0)
+    trial = play(study, plan_with(rounds), 2, 1, 0)
     expect trial.censuses.map(census => census.aisles[0].abandoned) == bikes
   }
 }
@@ -242,7 +246,7 @@ test "a run agrees with the plain model" (
   // These two trains' riders meet each other, and may come in the month before their train's.
   if runs_at_night { trains = trains + [train("00:01", 5), train("23:59", 5)] }
   study = Study { garage, trains, riders: rush }
-  trial = Trial.play(study, plan, 2, seed, 0)
+  trial = play(study, plan, 2, seed, 0)
   diary = model.play(study, plan, 2, seed, 0)
   for month in 0..2 { expect_same_month(trial, diary, month) }
   if garage.backlog() > 0 {
@@ -256,7 +260,7 @@ test "rounds keep to their days through a long run" (gap: Days, wait: Days, noti
   study = Study { garage: three_aisles, trains: [train("08:00")], riders: deserters }
   rounds = Rounds { every_days: gap + 1, tag_after_days: wait, notice_days: notice }
   months = 48
-  trial = Trial.play(study, plan_with(rounds), months, 1, 0)
+  trial = play(study, plan_with(rounds), months, 1, 0)
   diary = model.play(study, plan_with(rounds), months, 1, 0)
   for month in 0..months { expect_same_month(trial, diary, month) }
 
@@ -287,7 +291,7 @@ test "the first of a backlog goes in the month that a warning would name" (
     removals_per_day: limit,
   }
 
-  trial = Trial.play(study, plan_with(rounds), 48, 1, 0)
+  trial = play(study, plan_with(rounds), 48, 1, 0)
   expect trial.months.find_where(month => month.removals > 0)
     == study.garage.oldest_backlog_days().map(days => rounds.first_removal_day(days) / 28)
 }
@@ -325,8 +329,8 @@ test "signs that tell nobody anything change no result, wherever they hang" (
 
   garage = Layout { aisles, stairs_at_meters: 5 * stairs }
   study = Study { garage, trains: [train("08:00")], riders }
-  signed = Trial.play(study, plan_with(none, signage), 1, seed, 0)
-  unsigned = Trial.play(study, plan_with(none), 1, seed, 0)
+  signed = play(study, plan_with(none, signage), 1, seed, 0)
+  unsigned = play(study, plan_with(none), 1, seed, 0)
   expect (signed.months, signed.censuses) == (unsigned.months, unsigned.censuses)
 }
 
@@ -356,5 +360,5 @@ test "a run with a row of signs agrees with the plain model" (
   garage = Layout { aisles, stairs_at_meters: 5 * stairs }
   study = Study { garage, trains: [train("08:00")], riders }
   plan = plan_with(none, Signage { positions, refresh_seconds })
-  expect_same_month(Trial.play(study, plan, 1, seed, 0), model.play(study, plan, 1, seed, 0), 0)
+  expect_same_month(play(study, plan, 1, seed, 0), model.play(study, plan, 1, seed, 0), 0)
 }
