@@ -220,7 +220,7 @@ fn month_cells(month: Int, trials: [Trial], extras: Extras) -> List<Cell> {
   cells += tally_cells(tally, trials.size, extras)
   if extras.has_limit { cells.push(overdue_cell(leftovers, trials.size)) }
   if extras.has_backlog {
-    cells.push(figure("backlog", "left", mean(leftovers.backlog, trials.size)))
+    cells.push(figure("backlog", "left", mean(leftovers.backlog_left, trials.size)))
   }
 
   cells

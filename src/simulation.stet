@@ -1,4 +1,5 @@
 // Plays out what everyone does in one garage, in order of time.
+import ./abandoned { AbandonedBikes }
 import ./agenda { Agenda }
 import ./bikes { BikeId, RackCounts, is_in_backlog }
 import ./calendar { month_of }
@@ -14,10 +15,9 @@ pub type Simulation {
   pub readonly garage: Garage,
   pub readonly months: List<Tally>,
   pub readonly riders: ProofOnly<List<Rider>> = proof_only([]),  // all who have been added
-  pub readonly backlog_left: Int,
+  pub readonly abandoned: AbandonedBikes,
   floor: Floor,
   signs: Signs,
-  abandoned: Set<BikeId> = Set(),  // those that riders left, and that are still in the garage
   agenda: Agenda = Agenda(),
 }
   // A sign is stale but never wrong.
@@ -79,7 +79,7 @@ pub fn Simulation.new(floor: Floor, signage: Signage, start: Moment, months: Siz
   Simulation {
     garage,
     months: List.filled(months, Tally()),
-    backlog_left: garage.backlog,
+    abandoned: AbandonedBikes(garage.backlog),
     floor,
     signs,
   }
@@ -213,9 +213,8 @@ pub fn Simulation.send_staff(edit self, rounds: Rounds, day: Int) {
     // The tallies catch up with the garage, a bike at a time.
     invariant @months.sum(tally => tally.removals) == @garage.removals - removed.size + index
 
-    if is_in_backlog(bike.id) { @backlog_left -= 1 }
-    was_abandoned = is_in_backlog(bike.id) or @abandoned.swap_remove(bike.id)
-    @months[month].record_removal(owner_comes_back: not was_abandoned)
+    @months[month].record_removal(owner_comes_back: not @abandoned.has(bike.id))
+    @abandoned.remove(bike.id)
   }
 
   if rounds.is_due(day) and rounds.move_to is some(name) {
@@ -238,7 +237,7 @@ pub fn Simulation.census(self) -> Census {
 
   aisles = @garage.aisles.map(aisle => {
     ids = aisle.spaces.filter_map(space => space.parked?.bike.id)
-    abandoned = ids.count(id => is_in_backlog(id) or @abandoned.has(id))
+    abandoned = ids.count(id => @abandoned.has(id))
     AisleUse { in_use: ids.size - abandoned, abandoned, free: aisle.free }
   })
 
@@ -246,14 +245,17 @@ pub fn Simulation.census(self) -> Census {
 }
 
 // The work that staff still have to do.
-pub data Leftovers { overdue: Int, backlog: Int }
+pub data Leftovers { overdue: Int, backlog_left: Int }
 
 pub fn Leftovers.total(runs: [Leftovers]) -> Leftovers {
-  Leftovers { overdue: runs.sum(run => run.overdue), backlog: runs.sum(run => run.backlog) }
+  Leftovers {
+    overdue: runs.sum(run => run.overdue),
+    backlog_left: runs.sum(run => run.backlog_left),
+  }
 }
 
 pub fn Simulation.leftovers(self) -> Leftovers {
   overdue =
     @garage.aisles.sum(aisle => aisle.spaces.count(space => space.has_overdue_bike(@garage.now)))
-  Leftovers { overdue, backlog: @backlog_left }
+  Leftovers { overdue, backlog_left: @abandoned.backlog_left }
 }

@@ -114,7 +114,7 @@ fn Trial.play(
     simulation.run_until(start_of_day(day) + 12h)
     if day % days_per_month == census_day { censuses.push(simulation.census()) }
     if plan.rounds is some(rounds) { simulation.send_staff(rounds, day) }
-    if days_to_clear is none and simulation.backlog_left == 0 { days_to_clear = day + 1 }
+    if days_to_clear is none and simulation.abandoned.backlog_left == 0 { days_to_clear = day + 1 }
     if (day + 1) % days_per_month == 0 { leftovers.push(simulation.leftovers()) }
     simulation.run_until(midnight)
   }

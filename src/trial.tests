@@ -165,7 +165,7 @@ fn expect_same_month(trial: Trial, diary: Diary, month: Int) {
 
   remaining = diary.remaining.filter(bike => bike.month == month)
   expect trial.leftovers[month].overdue == remaining.count(bike => bike.is_overdue)
-  expect trial.leftovers[month].backlog == remaining.count(bike => bike.is_backlog)
+  expect trial.leftovers[month].backlog_left == remaining.count(bike => bike.is_backlog)
 
   for index, aisle in trial.censuses[month].aisles {
     spaces = diary.counted.filter(space => space.month == month and space.aisle == index)
