@@ -19,12 +19,13 @@ fn Score.new(study: Study, plan: Plan, series: Series) -> Score {
   claim result.plan == plan
 
   trials = series.play(study, plan).trials
-  runs = trials.map(trial => Tally.total(trial.months))
+  runs = trials.map(trial => Tally.total(trial.months.map(month => month.tally)))
+  last = series.months - 1
   Score {
     plan,
     total: Tally.total(runs),
-    last_month: Tally.total(trials.map(trial => trial.months[series.months - 1])),
-    leftovers: Leftovers.total(trials.map(trial => trial.leftovers[series.months - 1])),
+    last_month: Tally.total(trials.map(trial => trial.months[last].tally)),
+    leftovers: Leftovers.total(trials.map(trial => trial.months[last].leftovers)),
     days_to_clear: slowest_clearing(trials),
     missed_by_run: runs.map(run => run.missed_trains),
   }

@@ -190,22 +190,22 @@ pub fn close_up(study: Study, series: Series, plan: Plan, outcome: Outcome) -> T
   extras = Extras(study)
   trials = outcome.trials
   sections: List<Text> = [
-    introduction(study, series, trials[0].months[0].riders),
+    introduction(study, series, trials[0].months[0].tally.riders),
     "The months under {describe(plan)}.\nThe racks are counted at noon on each month's last Friday.\n",
     format_rows(List.filled_by(series.months, month => month_cells(month, trials, extras))),
     "The aisles at the last count: x is abandoned, # is in use and . is free.\n",
     format_rows(aisle_rows(study.garage, outcome, series.months - 1)),
   ]
 
-  removals = trials.sum(trial => trial.months.sum(month => month.removals))
+  removals = trials.sum(trial => trial.months.sum(month => month.tally.removals))
   sections.join("\n")
     + warnings(study, series, [Played { rounds_name: plan.rounds_name, removals }])
 }
 
 fn month_cells(month: Int, trials: [Trial], extras: Extras) -> List<Cell> {
-  tally = Tally.total(trials.map(trial => trial.months[month]))
-  aisles = trials.flat_map(trial => trial.censuses[month].aisles)
-  leftovers = Leftovers.total(trials.map(trial => trial.leftovers[month]))
+  tally = Tally.total(trials.map(trial => trial.months[month].tally))
+  aisles = trials.flat_map(trial => trial.months[month].census.aisles)
+  leftovers = Leftovers.total(trials.map(trial => trial.months[month].leftovers))
   var cells: List<Cell> = [
     figure("", "month", "{month + 1}"),
     figure(
@@ -232,7 +232,7 @@ fn aisle_rows(layout: Layout, outcome: Outcome, month: Int) -> List<List<Cell>> 
   for number, aisle in outcome.floor.aisles { numbers[aisle.name] = number }
   layout.aisles.map(aisle => {
     number = numbers[aisle.name]
-    aisle_cells(aisle, outcome.trials.map(trial => trial.censuses[month].aisles[number]))
+    aisle_cells(aisle, outcome.trials.map(trial => trial.months[month].census.aisles[number]))
   })
 }
 

@@ -14,11 +14,15 @@ pub type Months = Int where 1 <= it <= 100_000
 // How much to play. Each run has its own riders, who are the same under every plan.
 pub data Series { months: Months, runs: PositiveAmount, seed: Int }
 
+pub data Month {
+  tally: Tally,
+  census: Census,
+  leftovers: Leftovers,  // as staff finish on its last day
+}
+
 pub data Trial {
-  months: List<Tally>,
-  censuses: List<Census>,
-  leftovers: List<Leftovers>,  // as staff finish on each month's last day
-  days_to_clear: Int?,         // the backlog, or none if some of it is left
+  months: List<Month>,
+  days_to_clear: Int?,  // the backlog, or none if some of it is left
   plan: ProofOnly<Plan>,
   riders: ProofOnly<List<Rider>>,
 }
@@ -54,7 +58,7 @@ fn Trial.play(
 ) -> Trial {
   proved require floor.is_same_garage(study.garage)
   claim result.riders == riders_of(study, months, seed, run)
-  claim result.months.sum(month => month.riders) == result.riders.size
+  claim result.months.sum(month => month.tally.riders) == result.riders.size
 
   // The notice and the signs that the other claims are about are those of the manager's plan.
   claim result.plan == plan
@@ -78,8 +82,8 @@ fn Trial.play(
   var crowd = Crowd(study.riders, study.trains, seed, run)
   spec fresh = crowd
   var days_drawn = 0
-  var censuses = List<Census>()
-  var leftovers = List<Leftovers>()
+  var census: Census? = none
+  var counts = List<(Census, Leftovers)>()
   var days_to_clear: Int? = none
   var simulation = Simulation(floor, plan.signage, start_of_day(0) - lead, months)
   for day in 0..days {
@@ -112,20 +116,37 @@ fn Trial.play(
     }
 
     simulation.run_until(start_of_day(day) + 12h)
-    if day % days_per_month == census_day { censuses.push(simulation.census()) }
+    if day % days_per_month == census_day { census = simulation.census() }
     if plan.rounds is some(rounds) { simulation.send_staff(rounds, day) }
     if days_to_clear is none and simulation.abandoned.backlog_left == 0 { days_to_clear = day + 1 }
-    if (day + 1) % days_per_month == 0 { leftovers.push(simulation.leftovers()) }
+    if (day + 1) % days_per_month == 0 {
+      counts.push((census.take() else panic("each month has a census"), simulation.leftovers()))
+    }
+
     simulation.run_until(midnight)
   }
 
   simulation.finish()
   Trial {
-    months: simulation.months,
-    censuses,
-    leftovers,
+    months: close_months(simulation.months, counts),
     days_to_clear,
     plan: proof_only(plan),
     riders: simulation.riders,
   }
+}
+
+// A search can outlast the month of its train, so the tallies are only final once the run is over.
+fn close_months(tallies: [Tally], take counts: List<(Census, Leftovers)>) -> List<Month> {
+  require counts.size == tallies.size
+  claim result.sum(month => month.tally.riders) == tallies.sum(tally => tally.riders)
+
+  var months = List<Month>()
+  months.reserve(tallies.size)
+  for index, (census, leftovers) in take counts {
+    invariant months.sum(month => month.tally.riders) == tallies[..index].sum(tally => tally.riders)
+
+    months.push(Month { tally: tallies[index], census, leftovers })
+  }
+
+  months
 }

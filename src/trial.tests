@@ -16,7 +16,7 @@ fn play(study: Study, plan: Plan, months: Months, seed: Int, run: Int) -> Trial 
 
 fn one_month(riders: Mix, rounds: Rounds?, leaves: Str = "08:00") -> Tally {
   study = Study { garage: three_aisles, trains: [train(leaves)], riders }
-  play(study, plan_with(rounds), 1, 1, 0).months[0]
+  play(study, plan_with(rounds), 1, 1, 0).months[0].tally
 }
 
 const deserters = Mix {
@@ -74,7 +74,7 @@ test "a street that takes longer than anyone has makes all who give up miss thei
   aisle = AisleLayout { name: "A", at_meters: 0, length_meters: 0 }
   garage = Layout { aisles: [aisle], platform_seconds: 0, street_seconds }
   study = Study { garage, trains: [train("08:00")], riders: Mix { ..deserters, early_seconds } }
-  tally = play(study, plan_with(none), 1, seed, 0).months[0]
+  tally = play(study, plan_with(none), 1, seed, 0).months[0].tally
   expect (tally.gave_up, tally.missed_trains) == (20, 20)
 }
 
@@ -114,7 +114,7 @@ test "in any garage and under any plan, each rider's search ends and is counted 
   })
 
   trial = play(study, plan_with(checked, signage), 2, seed, 0)
-  expect trial.months.map(month => month.riders) == [132, 132]
+  expect trial.months.map(month => month.tally.riders) == [132, 132]
 }
 
 test "each run of a series has riders of its own" {
@@ -124,7 +124,7 @@ test "each run of a series has riders of its own" {
   expect trials.size == 3
   for run, trial in trials {
     expect trial.months == play(study, plan_with(none), 1, 5, run).months
-    expect trials.count(other => other.months == trial.months) == 1
+    expect trials.count(other => other.months[0].tally == trial.months[0].tally) == 1
   }
 }
 
@@ -142,12 +142,12 @@ test "the racks are counted at noon on each month's last Friday, before the staf
   for (leaves, rounds, bikes) in cases {
     study = Study { garage: Layout { aisles: [aisle] }, trains: [train(leaves)], riders }
     trial = play(study, plan_with(rounds), 2, 1, 0)
-    expect trial.censuses.map(census => census.aisles[0].abandoned) == bikes
+    expect trial.months.map(month => month.census.aisles[0].abandoned) == bikes
   }
 }
 
 fn expect_same_month(trial: Trial, diary: Diary, month: Int) {
-  tally = trial.months[month]
+  Month { tally, census, leftovers } = trial.months[month]
   visits = diary.visits.filter(visit => visit.month == month)
   expect tally.riders == visits.size
   expect tally.missed_trains == visits.count(visit => visit.missed_train)
@@ -164,10 +164,10 @@ fn expect_same_month(trial: Trial, diary: Diary, month: Int) {
   expect tally.owners_came_back == removals.count(removal => removal.owner_came_back)
 
   remaining = diary.remaining.filter(bike => bike.month == month)
-  expect trial.leftovers[month].overdue == remaining.count(bike => bike.is_overdue)
-  expect trial.leftovers[month].backlog_left == remaining.count(bike => bike.is_backlog)
+  expect leftovers.overdue == remaining.count(bike => bike.is_overdue)
+  expect leftovers.backlog_left == remaining.count(bike => bike.is_backlog)
 
-  for index, aisle in trial.censuses[month].aisles {
+  for index, aisle in census.aisles {
     spaces = diary.counted.filter(space => space.month == month and space.aisle == index)
     expect aisle.in_use == spaces.count(space => space.use == :in_use)
     expect aisle.abandoned == spaces.count(space => space.use == :abandoned)
@@ -265,7 +265,8 @@ test "rounds keep to their days through a long run" (gap: Days, wait: Days, noti
   for month in 0..months { expect_same_month(trial, diary, month) }
 
   // The month that a report's warning names is the one in which the first bike really goes.
-  expect trial.months.find_where(month => month.removals > 0) == rounds.first_removal_day() / 28
+  expect trial.months.find_where(month => month.tally.removals > 0)
+    == rounds.first_removal_day() / 28
 }
 
 test "the first of a backlog goes in the month that a warning would name" (
@@ -292,7 +293,7 @@ test "the first of a backlog goes in the month that a warning would name" (
   }
 
   trial = play(study, plan_with(rounds), 48, 1, 0)
-  expect trial.months.find_where(month => month.removals > 0)
+  expect trial.months.find_where(month => month.tally.removals > 0)
     == study.garage.oldest_backlog_days().map(days => rounds.first_removal_day(days) / 28)
 }
 
@@ -331,7 +332,7 @@ test "signs that tell nobody anything change no result, wherever they hang" (
   study = Study { garage, trains: [train("08:00")], riders }
   signed = play(study, plan_with(none, signage), 1, seed, 0)
   unsigned = play(study, plan_with(none), 1, seed, 0)
-  expect (signed.months, signed.censuses) == (unsigned.months, unsigned.censuses)
+  expect signed.months == unsigned.months
 }
 
 type Refresh = Int where 1 <= it <= 40
