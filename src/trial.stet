@@ -2,6 +2,7 @@
 import parallel
 import ./calendar { days_per_month, start_of_day }
 import ./floor { Floor }
+import ./intake { Intake }
 import ./layout { PositiveAmount }
 import ./riders { Crowd, Rider }
 import ./simulation { Census, Leftovers, Simulation }
@@ -76,45 +77,17 @@ fn Trial.play(
   }
 
   days = months * days_per_month
-
-  // Riders for a train just after midnight arrive the day before, so they're drawn this far ahead.
-  lead = 1s * study.riders.early_seconds.max
-  var crowd = Crowd(study.riders, study.trains, seed, run)
-  spec fresh = crowd
-  var days_drawn = 0
+  crowd = Crowd(study.riders, study.trains, seed, run)
+  var intake = Intake(crowd, days, lead: 1s * study.riders.early_seconds.max)
+  var simulation = Simulation(floor, plan.signage, intake.opening(0), months)
   var census: Census? = none
   var counts = List<(Census, Leftovers)>()
   var days_to_clear: Int? = none
-  var simulation = Simulation(floor, plan.signage, start_of_day(0) - lead, months)
   for day in 0..days {
-    invariant day <= days_drawn <= days
-    invariant crowd.last_id >= 0
-    invariant identical(crowd, fresh.after(days_drawn))
-    invariant simulation.riders == fresh.riders_within(days_drawn)
-    invariant simulation.riders_lost() == 0
-    invariant every rider in simulation.riders { Int(rider.bike.id) <= crowd.last_id }
+    invariant intake.has_supplied(simulation) and day <= intake.days_drawn
     invariant Simulation.send_staff.calls.size == if plan.rounds is none { 0 } else { day }
 
-    midnight = start_of_day(day + 1)
-    while days_drawn < days and start_of_day(days_drawn) - lead < midnight {
-      invariant day <= days_drawn <= days
-      invariant crowd.last_id >= 0
-      invariant identical(crowd, fresh.after(days_drawn))
-      invariant simulation.riders == fresh.riders_within(days_drawn)
-      invariant simulation.riders_lost() == 0
-      invariant every rider in simulation.riders { Int(rider.bike.id) <= crowd.last_id }
-
-      spec earlier = simulation.riders
-      riders = crowd.draw_day(days_drawn)
-      for index, rider in riders {
-        invariant simulation.riders == earlier + riders[..index]
-
-        simulation.add_rider(rider)
-      }
-
-      days_drawn += 1
-    }
-
+    intake.admit_through(day, edit simulation)
     simulation.run_until(start_of_day(day) + 12h)
     if day % days_per_month == census_day { census = simulation.census() }
     if plan.rounds is some(rounds) { simulation.send_staff(rounds, day) }
@@ -123,7 +96,7 @@ fn Trial.play(
       counts.push((census.take() else panic("each month has a census"), simulation.leftovers()))
     }
 
-    simulation.run_until(midnight)
+    simulation.run_until(start_of_day(day + 1))
   }
 
   simulation.finish()
