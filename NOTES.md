@@ -29,6 +29,6 @@ None.
 - Staff know how long a bike has stood, but not whether it's abandoned.
 - Staff never move a bike to an upper rack if its rider can't lift, even one that turns out to be abandoned. The backlog's bikes have no rider, so they may go up, apart from those in wide bays, which are cargo bikes.
 - A bike that finds no place in the `move_to` aisle doesn't hold up those after it. Of spaces of one kind that are equally far in, to the centimeter, staff first fill the one that riders would try last.
-- A month is 28 days. A visit counts in the month of its train, and a tag or a move in the month in which it's made. A removed bike whose owner comes back counts in the month of its removal, even if the owner is only back after the run.
+- A visit counts in the month of its train, and a tag or a move in the month in which it's made. A removed bike whose owner comes back counts in the month of its removal, even if the owner is only back after the run.
 - Plans that tie on both missed trains and owners who lost a bike keep their order in the file. `none` is always a choice of signs and of rounds, and comes first.
 - The lines on rounds that removed no bike come after one empty line, in the file's order. The bike that a line goes by is tagged at the first round by which it has stood for `tag_after_days`, and goes `notice_days` later. Its month is given even if it's beyond the 100,000 that `--months` allows.

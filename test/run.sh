@@ -22,6 +22,11 @@ grep -qE '^none +contractor .* 22$' backlog
 grep -qE '^none +handcart .* 114$' backlog
 grep -qE '^none +none .* >168$' backlog
 
+# Wheeling tagged bikes to the back saves the trains that README.md says.
+"$PROGRAM" "$(dirname "$0")/../examples/wheeled.json" > wheeled
+grep -qE '^entrance +wheeled +146\.9 ' wheeled
+grep -qE '^entrance +monthly +163\.0 ' wheeled
+
 code=0
 "$PROGRAM" missing 2> err || code=$?
 test "$code" = 2
