@@ -84,7 +84,9 @@ fn Trial.play(
   var counts = List<(Census, Leftovers)>()
   var days_to_clear: Int? = none
   for day in 0..days {
-    invariant intake.has_supplied(simulation) and day <= intake.days_drawn
+    invariant intake.has_new_bikes_for(simulation) and day <= intake.days_drawn <= days
+    invariant intake.has_supplied(simulation)
+    invariant simulation.riders_lost() == 0
     invariant Simulation.send_staff.calls.size == if plan.rounds is none { 0 } else { day }
 
     intake.admit_through(day, edit simulation)
