@@ -19,7 +19,7 @@ fn Score.new(study: Study, plan: Plan, series: Series) -> Score {
   claim result.plan == plan
 
   trials = series.play(study, plan).trials
-  runs = trials.map(trial => Tally.total(trial.months.map(month => month.tally)))
+  runs = trials.map(trial => trial.total())
   last = series.months - 1
   Score {
     plan,

@@ -35,6 +35,20 @@ pub fn Tally.record_removal(edit self, owner_comes_back: Bool) {
   if owner_comes_back { @owners_came_back += 1 }
 }
 
+pub fn Tally.add(edit self, other: Tally) {
+  @riders += other.riders
+  @missed_trains += other.missed_trains
+  @gave_up += other.gave_up
+  @gave_up_needlessly += other.gave_up_needlessly
+  @tags += other.tags
+  @moves += other.moves
+  @removals += other.removals
+  @owners_came_back += other.owners_came_back
+  for seconds, riders in other.riders_by_search_seconds {
+    @riders_by_search_seconds.get_or_insert(seconds, 0) += riders
+  }
+}
+
 pub fn Tally.total(tallies: [Tally]) -> Tally {
   claim result.riders == tallies.sum(tally => tally.riders)
   claim result.missed_trains == tallies.sum(tally => tally.missed_trains)
@@ -46,20 +60,7 @@ pub fn Tally.total(tallies: [Tally]) -> Tally {
   claim result.owners_came_back == tallies.sum(tally => tally.owners_came_back)
 
   var total = Tally()
-  for tally in tallies {
-    total.riders += tally.riders
-    total.missed_trains += tally.missed_trains
-    total.gave_up += tally.gave_up
-    total.gave_up_needlessly += tally.gave_up_needlessly
-    total.tags += tally.tags
-    total.moves += tally.moves
-    total.removals += tally.removals
-    total.owners_came_back += tally.owners_came_back
-    for seconds, riders in tally.riders_by_search_seconds {
-      total.riders_by_search_seconds.get_or_insert(seconds, 0) += riders
-    }
-  }
-
+  for tally in tallies { total.add(tally) }
   total
 }
 

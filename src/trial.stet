@@ -28,6 +28,17 @@ pub data Trial {
   riders: ProofOnly<List<Rider>>,
 }
 
+// This doesn't call `Tally.total`, which would need a copy of each month's tally.
+pub fn Trial.total(self) -> Tally {
+  claim result.missed_trains == @months.sum(month => month.tally.missed_trains)
+  claim result.removals == @months.sum(month => month.tally.removals)
+  claim result.owners_came_back == @months.sum(month => month.tally.owners_came_back)
+
+  var total = Tally()
+  for month in @months { total.add(month.tally) }
+  total
+}
+
 // Each month's racks are counted on its last Friday, when commuters and weekend parkers overlap.
 const census_day = 25
 
