@@ -35,8 +35,11 @@ pub type Simulation {
   // The backlog's bikes have no rider, so nobody comes back for them.
   claim every rider in @riders { not is_in_backlog(rider.bike.id) }
 
-  // Each other bike has one rider, who isn't searching twice at once, or after it has been parked.
+  // Each other bike has one rider.
   claim every id: BikeId { @riders.count(rider => rider.bike.id == id) <= 1 }
+
+  // This follows from the count above. It's here for the claim on `searches_by` below, whose proof
+  // is slow and unsteady without it.
   claim every rider in @riders {
     every other in @riders {
       if other.bike.id == rider.bike.id { other == rider }
@@ -49,6 +52,7 @@ pub type Simulation {
     }
   }
 
+  // Nobody is searching twice at once, or after their bike has been parked.
   claim every rider: Rider {
     @agenda.searches_by(rider)
       <= if @riders.has(rider) and not @garage.holds(rider.bike.id) { 1 } else { 0 }
